@@ -1,0 +1,37 @@
+// Small random problems, and their answers by trying every row. This calls none of the engine's
+// code.
+
+import random
+import ./problem { Pick, Problem }
+
+// Returns up to six parameters of up to four values, with anything from no exclusions to so many
+// that no row is legal.
+pub fn random_problem(edit rng: random.Rng) -> Problem {
+  sizes = List.filled_by(1 + rng.below(6), _ => Size(1 + rng.below(4)))
+  exclusions = List.filled_by(rng.below(12), _ => {
+    random_picks(edit rng, sizes, if rng.below(10) == 0 { 1 } else { Size(2 + rng.below(3)) })
+  })
+
+  Problem { sizes, exclusions }
+}
+
+// Returns picks for that many different parameters, or for all of them if there are fewer.
+pub fn random_picks(edit rng: random.Rng, sizes: [Size], count: Size) -> List<Pick> {
+  var picks = List.filled_by(sizes.size, at => Pick { parameter: at, value: rng.below(sizes[at]) })
+  rng.shuffle(edit picks)
+  picks.truncate(count)
+  picks
+}
+
+pub fn contains(row: [Size], picks: [Pick]) -> Bool {
+  picks.count(pick => row[pick.parameter] == pick.value) == picks.size
+}
+
+pub fn legal_rows(problem: Problem) -> List<List<Size>> {
+  var rows: List<List<Size>> = [[]]
+  for size in problem.sizes {
+    rows = rows.flat_map(row => List.filled_by(size, value => row + [Size(value)]))
+  }
+
+  rows.filter(row => not problem.exclusions.any(exclusion => contains(row, exclusion)))
+}

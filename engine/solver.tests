@@ -1,0 +1,57 @@
+import random
+import ./brute_force { contains, legal_rows, random_picks, random_problem }
+
+fn pick(parameter: Size, value: Size) -> Pick { Pick { parameter, value } }
+
+test "picks are fixed exactly when some legal row has them" (seed: u32) {
+  var rng = random.new(seed)
+  problem = random_problem(edit rng)
+  legal = legal_rows(problem)
+  solver = Solver(problem)
+  blank = solver.blank_draft()
+  expect (blank is none) == legal.is_empty()
+
+  var draft = blank else return
+  var fixed = List<Pick>()
+  for _ in 0..6 {
+    picks = random_picks(edit rng, problem.sizes, 2).filter(each => draft.has_room_for(each))
+    wanted = fixed + picks
+    before = draft
+    match solver.fix(edit draft, picks) {
+      :solved => fixed = wanted
+      :conflict(blamed) => {
+        expect draft == before and blamed.all(each => wanted.has(each))
+        expect not legal.any(row => contains(row, blamed))
+      }
+    }
+
+    expect legal.has(draft.values) and contains(draft.values, fixed)
+    for parameter, is_fixed in draft.is_fixed {
+      expect is_fixed == fixed.any(each => each.parameter == parameter)
+    }
+  }
+}
+
+test "a conflict is followed along a chain, and blames only its ends" {
+  // Each parameter that's 1 forces the next to be 1. The last parameter has no part in it.
+  exclusions = List.filled_by(200, at => [pick(at, 1), pick(at + 1, 0)].list())
+  solver = Solver(Problem { sizes: List.filled(202, Size(2)), exclusions })
+  var draft = solver.blank_draft() else panic("all zeros is legal")
+  :conflict(blamed) =
+    solver.fix(edit draft, [pick(0, 1), pick(200, 0), pick(201, 1)]) else panic("no conflict")
+
+  expect Set.of(blamed) == Set.of([pick(0, 1), pick(200, 0)])
+}
+
+test "choices that have nothing to do with a conflict aren't retried" {
+  // When parameter 0 is 1, sixty parameters each have two values left. So do the last three, which
+  // all have to differ. Plain backtracking would try those 2^60 times.
+  var exclusions = List.filled_by(63, at => [pick(0, 1), pick(at + 1, 0)].list())
+  for (a, b) in [(61, 62), (61, 63), (62, 63)] {
+    for value in 1..3 { exclusions.push([pick(a, value), pick(b, value)]) }
+  }
+
+  solver = Solver(Problem { sizes: List.filled(64, Size(3)), exclusions })
+  var draft = solver.blank_draft() else panic("all zeros is legal")
+  expect solver.fix(edit draft, [pick(0, 1)]) == :conflict([pick(0, 1)])
+}

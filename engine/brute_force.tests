@@ -35,3 +35,19 @@ pub fn legal_rows(problem: Problem) -> List<List<Size>> {
 
   rows.filter(row => not problem.exclusions.any(exclusion => contains(row, exclusion)))
 }
+
+// Returns the groups that a row has, each from its highest parameter down.
+pub fn groups_in(row: [Size], strength: Size) -> List<List<Pick>> {
+  var subsets: List<List<Pick>> = [[]]
+  for parameter, value in row {
+    subsets += subsets
+      .filter(picks => picks.size < strength)
+      .map(picks => { [Pick { parameter, value }] + picks })
+  }
+
+  subsets.filter(picks => picks.size == strength)
+}
+
+pub fn groups_of(rows: [List<Size>], strength: Size) -> Set<List<Pick>> {
+  Set.of(rows.flat_map(row => groups_in(row, strength)))
+}

@@ -1,10 +1,14 @@
 // Grows a covering table one parameter at a time, as the IPOG algorithm does.
 //
 // A group is `strength` picks for different parameters, listed from the highest parameter down. A
-// parameter's turn settles the groups that begin with it: each gets a row, or is found impossible.
+// parameter's turn first gives it a value in the rows so far. It then settles the groups that begin
+// with that parameter: each gets a row, or is found impossible.
 
 import ./problem { Pick, Problem }
 import ./solver { Draft, Solver }
+import ./tally { Numbering, Tally }
+
+pub type Refusal = too_many_groups
 
 pub data Solution { rows: List<List<Size>>, impossible: List<List<Pick>> }
 
@@ -21,14 +25,42 @@ type Grower {
 pub fn grow(problem: Problem, strength: Size) -> Solution {
   require 1 <= strength <= problem.sizes.size
 
+  numbering = Numbering.new(problem.sizes, strength) else fail Refusal.too_many_groups
   solver = Solver(problem)
   var grower = Grower { blank: solver.blank_draft(), solver, sizes: problem.sizes, strength }
   for parameter in strength - 1..problem.sizes.size {
+    grower.extend_rows(numbering, parameter)
     var every_row = List.filled_by(grower.rows.size, at => Size(at))
     grower.settle_with([], parameter, edit every_row)
   }
 
   Solution { rows: grower.rows.map(row => row.values), impossible: grower.impossible }
+}
+
+// Gives the parameter, in each row, the legal value that adds the most groups. If no value would
+// add any, it stays free for a group that needs it later.
+fn Grower.extend_rows(edit self, numbering: Numbering, parameter: Size) {
+  var tally = Tally(numbering, parameter), uses = List.filled(@sizes[parameter], 0)
+  for edit row in @rows {
+    stems = tally.open_stems(row)
+    var gains = tally.gains(stems)
+
+    // A tie goes to the value that's been used least, which keeps the column balanced.
+    while gains.find_max_by(gain => gain) is some(first) and gains[first] > 0 {
+      var value = first
+      for other, gain in gains {
+        if gain == gains[value] and uses[other] < uses[value] { value = other }
+      }
+
+      if @solver.fix(edit row, [Pick { parameter, value }]) is :solved {
+        tally.record(stems, value)
+        uses[value] += 1
+        break
+      }
+
+      gains[value] = 0
+    }
+  }
 }
 
 // Settles each group that begins with the prefix and then a value of the parameter. The candidates

@@ -40,3 +40,26 @@ test "when no row is legal, there are no rows and every group is reported" {
 test "a strength as high as the number of parameters doesn't walk through the smaller groups" {
   expect grow(Problem { sizes: List.filled(80, Size(1)), exclusions: [] }, 80).rows.size == 1
 }
+
+test "groups that are too many to count are refused at once" {
+  expect grow(
+    Problem { sizes: List.filled(100, Size(10)), exclusions: [] },
+    20,
+  ) fails :too_many_groups
+}
+
+// Each shape lists a number of values and how many parameters have it. The limits are today's
+// sizes, so that a change that makes the tables larger gets noticed.
+test "the usual benchmarks get small tables" {
+  expect row_count([(3, 13)], 2) <= 20
+  expect row_count([(4, 15), (3, 17), (2, 29)], 2) <= 33
+  expect row_count([(2, 100)], 2) <= 16
+  expect row_count([(10, 20)], 2) <= 212
+  expect row_count([(5, 10)], 3) <= 308
+  expect row_count([(10, 2), (4, 1), (3, 2), (2, 7)], 4) <= 1310
+}
+
+fn row_count(shape: [(Size, Size)], strength: Size) -> Size {
+  sizes = shape.flat_map(((size, count)) => List.filled(count, size))
+  grow(Problem { sizes, exclusions: [] }, strength).rows.size
+}

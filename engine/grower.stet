@@ -8,8 +8,10 @@ import ./problem { Pick, Problem }
 import ./solver { Draft, Solver }
 import ./tally { Numbering, Tally }
 
-pub type Refusal = too_many_groups
+// illegal_row has the position of the first required row that no legal row has all the picks of.
+pub type Refusal = too_many_groups | illegal_row(Size)
 
+// The rows begin with the required ones, in their order.
 pub data Solution { rows: List<List<Size>>, impossible: List<List<Pick>> }
 
 // New rows start as a copy of blank, which is none if no row is legal.
@@ -28,6 +30,11 @@ pub fn grow(problem: Problem, strength: Size) -> Solution {
   numbering = Numbering.new(problem.sizes, strength) else fail Refusal.too_many_groups
   solver = Solver(problem)
   var grower = Grower { blank: solver.blank_draft(), solver, sizes: problem.sizes, strength }
+  for at, picks in problem.required {
+    row = grower.row_for(picks) else fail Refusal.illegal_row(at)
+    grower.rows.push(row)
+  }
+
   for parameter in strength - 1..problem.sizes.size {
     grower.extend_rows(numbering, parameter)
     var every_row = List.filled_by(grower.rows.size, at => Size(at))
@@ -41,7 +48,17 @@ pub fn grow(problem: Problem, strength: Size) -> Solution {
 // add any, it stays free for a group that needs it later.
 fn Grower.extend_rows(edit self, numbering: Numbering, parameter: Size) {
   var tally = Tally(numbering, parameter), uses = List.filled(@sizes[parameter], 0)
+
+  // A required row may have its value already, and the others needn't repeat what it covers.
+  for row in @rows {
+    if row.is_fixed[parameter] {
+      tally.record(tally.open_stems(row), row.values[parameter])
+      uses[row.values[parameter]] += 1
+    }
+  }
+
   for edit row in @rows {
+    if row.is_fixed[parameter] { continue }
     stems = tally.open_stems(row)
     var gains = tally.gains(stems)
 

@@ -1,5 +1,5 @@
 import random
-import ./brute_force { groups_of, legal_rows, random_problem }
+import ./brute_force { contains, groups_of, legal_rows, random_picks, random_problem }
 
 fn pick(parameter: Size, value: Size) -> Pick { Pick { parameter, value } }
 
@@ -22,6 +22,31 @@ test "the rows have just the feasible groups, and the rest are reported once" (s
   solution = grow(problem, strength)
   expect_correct(problem, strength, solution)
   expect Set.of(solution.rows).size == solution.rows.size
+}
+
+test "required rows come first, unless one of them is illegal" (seed: u32) {
+  var rng = random.new(seed)
+  var problem = random_problem(edit rng)
+  strength = Size(1 + rng.below(problem.sizes.size))
+  for _ in 0..rng.below(4) {
+    problem.required.push(random_picks(edit rng, problem.sizes, Size(rng.below(7))))
+  }
+
+  legal = legal_rows(problem)
+  if problem.required.find_where(picks => not legal.any(row => contains(row, picks))) is some(at) {
+    expect grow(problem, strength) fails Refusal.illegal_row(at)
+    return
+  }
+
+  solution = grow(problem, strength)
+  for at, picks in problem.required { expect contains(solution.rows[at], picks) }
+  expect_correct(problem, strength, solution)
+}
+
+test "required rows that cover everything need no others" {
+  rows: List<List<Size>> = [[0, 0, 0], [0, 1, 1], [1, 0, 1], [1, 1, 0]]
+  required = rows.map(row => List.filled_by(3, at => pick(at, row[at])))
+  expect grow(Problem { sizes: [2, 2, 2], exclusions: [], required }, 2).rows == rows
 }
 
 test "a pair that's only impossible because of a third parameter is reported" {

@@ -5,7 +5,12 @@
 pub data Pick { parameter: Size, value: Size }
 
 // sizes says how many values each parameter has. A row breaks an exclusion if it has all its picks.
-pub data Problem { sizes: List<Size>, exclusions: List<List<Pick>> }
+// A required row may leave parameters out. No list of picks names a parameter twice.
+pub data Problem {
+  sizes: List<Size>,
+  exclusions: List<List<Pick>>,
+  required: List<List<Pick>> = [],
+}
 
 pub fn has_picks(row: [Size], picks: [Pick]) -> Bool {
   picks.all(pick => row[pick.parameter] == pick.value)

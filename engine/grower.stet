@@ -8,8 +8,11 @@ import ./problem { Pick, Problem }
 import ./solver { Draft, Solver }
 import ./tally { Numbering, Tally }
 
-// illegal_row has the position of the first required row that no legal row has all the picks of.
-pub type Refusal = too_many_groups | illegal_row(Size)
+// illegal_row has the position of the first illegal required row, and some of its picks that no
+// legal row has all of.
+pub type Refusal = too_many_groups | illegal_row(Size, List<Pick>)
+
+data Conflict { picks: List<Pick> }
 
 // The rows begin with the required ones, in their order.
 pub data Solution { rows: List<List<Size>>, impossible: List<List<Pick>> }
@@ -31,7 +34,7 @@ pub fn grow(problem: Problem, strength: Size) -> Solution {
   solver = Solver(problem)
   var grower = Grower { blank: solver.blank_draft(), solver, sizes: problem.sizes, strength }
   for at, picks in problem.required {
-    row = grower.row_for(picks) else fail Refusal.illegal_row(at)
+    row = grower.row_for(picks) catch conflict { fail Refusal.illegal_row(at, conflict.picks) }
     grower.rows.push(row)
   }
 
@@ -104,7 +107,7 @@ fn Grower.settle_with(edit self, prefix: [Pick], parameter: Size, edit candidate
 fn Grower.settle(edit self, group: [Pick], candidates: [Size]) {
   if candidates.any(at => group.all(pick => @rows[at].has(pick))) { return }
 
-  new_row = @row_for(group) else return @impossible.push(group)
+  new_row = @row_for(group) catch _ { return @impossible.push(group) }
   for at in candidates {
     edit row = @rows[at]
     if group.all(pick => row.has_room_for(pick)) and @solver.fix(edit row, group) is :solved {
@@ -115,8 +118,9 @@ fn Grower.settle(edit self, group: [Pick], candidates: [Size]) {
   @rows.push(new_row)
 }
 
-// Returns a legal row with only the picks fixed, or none if no legal row has them.
-fn Grower.row_for(self, picks: [Pick]) -> Draft? {
-  var row = try @blank
-  if @solver.fix(edit row, picks) is :solved { row } else { none }
+// Returns a legal row with only the picks fixed.
+fn Grower.row_for(self, picks: [Pick]) -> Draft fails Conflict {
+  var row = @blank else fail Conflict { picks: [] }
+  if @solver.fix(edit row, picks) is :conflict(blamed) { fail Conflict { picks: blamed } }
+  row
 }

@@ -34,8 +34,13 @@ test "required rows come first, unless one of them is illegal" (seed: u32) {
 
   legal = legal_rows(problem)
   if problem.required.find_where(picks => not legal.any(row => contains(row, picks))) is some(at) {
-    expect grow(problem, strength) fails Refusal.illegal_row(at)
-    return
+    _ = grow(problem, strength) catch :illegal_row(refused, blamed) {
+      expect refused == at and blamed.all(each => problem.required[at].has(each))
+      expect not legal.any(row => contains(row, blamed))
+      return
+    }
+
+    panic("an illegal row was accepted")
   }
 
   solution = grow(problem, strength)

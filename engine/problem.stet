@@ -4,6 +4,8 @@
 // One parameter, set to one of its values.
 pub data Pick { parameter: Size, value: Size }
 
+Pick is Ordered
+
 // sizes says how many values each parameter has. A row breaks an exclusion if it has all its picks.
 // A required row may leave parameters out. No list of picks names a parameter twice.
 pub data Problem {

@@ -1,0 +1,119 @@
+// These tests see only what a user of the package would.
+
+import covering { Choice, Combination, Model, Refusal, Table }
+
+type Os = linux | mac | windows
+
+data Compiler { name: Text, version: Int }
+
+fn texts(combinations: [Combination]) -> List<Text> { combinations.map(each => "{each}") }
+
+fn message(attempt: fn() fails Refusal) -> Text {
+  attempt() catch refusal { return "{refusal}" }
+  "accepted"
+}
+
+test "each parameter's values come back as their own type" {
+  gcc = Compiler { name: "gcc", version: 14 }
+  var model = Model.new()
+  os = model.add_parameter("os", Os.all)
+  compiler = model.add_parameter("compiler", [gcc])
+  is_debug = model.add_parameter("debug", [false, true])
+  rows = model.generate().rows.map(row => {
+    (os.value_in(row), compiler.value_in(row), is_debug.value_in(row))
+  })
+
+  expect rows.size == 6
+  expect rows.has((each(Os.all), gcc, each(false, true)))
+}
+
+test "direct and indirect impossibilities are reported in the order of the parameters" {
+  var model = Model.new()
+  bits = model.add_parameter("bits", [32, 64])
+  os = model.add_parameter("os", Os.all)
+  compiler = model.add_parameter("compiler", ["gcc", "clang"])
+  model.exclude([os.set_to(:mac), compiler.set_to("gcc")])
+  model.exclude([compiler.set_to("clang"), bits.set_to(32)])
+  table = model.generate()
+  expect texts(table.impossible)
+    == ["bits=32, os=mac", "bits=32, compiler=clang", "os=mac, compiler=gcc"]
+
+  expect table.impossible.map(group => os.find_in(group)) == [Os.mac, none, Os.mac]
+  expect os.value_in(table.impossible[1]) fails :no_value_in_row("os")
+}
+
+fn describe_limit(limit: Int?) -> Text {
+  if limit is some(n) { "{n} MB" } else { "unlimited" }
+}
+
+test "values that don't print can be given labels" {
+  var model = Model.new()
+  limits: List<Int?> = [none, 512]
+  limit = model.add_labeled_parameter("memory", limits, describe_limit)
+  model.require_row([Choice("memory", "512 MB")])
+  rows = model.generate(1).rows
+  expect texts(rows) == ["memory=512 MB", "memory=unlimited"]
+  expect rows.map(row => limit.value_in(row)) == limits.reversed()
+}
+
+fn switches(count: Int) -> Model {
+  var model = Model.new()
+  for at in 0..count { _ = model.add_parameter("s{at}", [0, 1]) }
+  model
+}
+
+test "an earlier table's rows can be required of a larger model" {
+  earlier = switches(4).generate().rows
+  var model = switches(6)
+  for row in earlier { model.require_row(row.choices) }
+  rows = model.generate(3).rows
+  for at, row in earlier { expect rows[at].choices.starts_with(row.choices) }
+}
+
+test "a row that's required twice is kept twice" {
+  var model = switches(2)
+  for _ in 0..2 {
+    model.require_row([Choice("s1", "0"), Choice("s0", "1"), Choice("s1", "0")])
+  }
+
+  rows = texts(model.generate().rows)
+  expect rows.size == 5 and rows[..2] == ["s0=1, s1=0", "s0=1, s1=0"]
+}
+
+test "an illegal required row is refused, even if the exclusions come later" {
+  var model = switches(4)
+  model.require_row([Choice("s0", "0")])
+  model.require_row([Choice("s3", "1"), Choice("s1", "1"), Choice("s0", "1")])
+  model.exclude([Choice("s0", "1"), Choice("s2", "0")])
+  model.exclude([Choice("s1", "1"), Choice("s2", "1")])
+  expect message(() => _ = model.generate())
+    == "required row 1 is illegal, since no legal row has s0=1, s1=1"
+
+  for label in ["0", "1"] { model.exclude([Choice("s3", label)]) }
+  expect message(() => _ = model.generate())
+    == "required row 0 is illegal, since the exclusions leave no legal row"
+}
+
+test "a mistake is refused, and leaves the model as it was" {
+  var model = switches(2)
+  no_values: List<Int> = []
+  expect message(() => _ = model.add_parameter("s0", [1])) == "there's already a parameter named s0"
+  expect message(() => _ = model.add_parameter("x", no_values)) == "the parameter x has no values"
+  expect message(() => _ = model.add_parameter("x", [1, 2, 1])) == "the value x=1 is listed twice"
+  expect message(() => model.exclude([])) == "an exclusion needs at least one choice"
+  expect message(() => model.exclude([Choice("s0", "0"), Choice("x", "1")]))
+    == "the model has no x=1"
+  expect message(() => model.require_row([Choice("s0", "2")])) == "the model has no s0=2"
+  expect message(() => model.exclude([Choice("s0", "0"), Choice("s0", "1")]))
+    == "no row can have both s0=0 and s0=1"
+
+  expect model.generate() == switches(2).generate()
+}
+
+test "a strength has to be from 1 to the number of parameters" {
+  strength = each(Int.min_value(), 0, 4, Int.max_value())
+  expect switches(3).generate(strength) fails Refusal.strength_out_of_range(strength)
+  expect switches(3).generate(1).rows.size == 2 and switches(3).generate(3).rows.size == 8
+  expect Model.new().generate(1) fails :strength_out_of_range(1)
+  expect switches(100).generate(50) fails :too_many_groups
+}

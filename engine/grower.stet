@@ -41,7 +41,7 @@ pub fn grow(problem: Problem, strength: Size) -> Solution {
   for parameter in strength - 1..problem.sizes.size {
     grower.extend_rows(numbering, parameter)
     var every_row = List.filled_by(grower.rows.size, at => Size(at))
-    grower.settle_with([], parameter, edit every_row)
+    grower.settle_all([], parameter, parameter + 1, edit every_row)
   }
 
   Solution { rows: grower.rows.map(row => row.values), impossible: grower.impossible }
@@ -83,30 +83,74 @@ fn Grower.extend_rows(edit self, numbering: Numbering, parameter: Size) {
   }
 }
 
-// Settles each group that begins with the prefix and then a value of the parameter. The candidates
-// are the positions of the rows that may have room for the prefix, and new rows are added to them.
-fn Grower.settle_with(edit self, prefix: [Pick], parameter: Size, edit candidates: List<Size>) {
-  row_count = @rows.size
-  for value in 0..@sizes[parameter] {
-    pick = Pick { parameter, value }
-    picks = prefix + [pick]
-    var narrowed = candidates.filter(at => @rows[at].has_room_for(pick))
-    if picks.size == @strength {
-      @settle(picks, narrowed)
-    } else {
-      // Lower parameters than these would leave too few to finish the group.
-      for next in @strength - picks.size - 1..parameter { @settle_with(picks, next, edit narrowed) }
-    }
-  }
+// Settles each group that begins with the prefix, and goes on with a parameter in low..high. The
+// candidates are the positions of the rows that may have room for the prefix, and new rows join
+// them.
+fn Grower.settle_all(
+  edit self,
+  prefix: [Pick],
+  low: Size,
+  high: Size,
+  edit candidates: List<Size>,
+) {
+  if prefix.size + 1 == @strength { return @settle_last(prefix, low, high, edit candidates) }
 
-  for at in row_count..@rows.size { candidates.push(at) }
+  // A lower parameter than this would leave too few to finish the group.
+  next_low = @strength - prefix.size - 2
+  for parameter in low..high {
+    row_count = @rows.size
+    for value in 0..@sizes[parameter] {
+      pick = Pick { parameter, value }
+      var narrowed = candidates.filter(at => @rows[at].has_room_for(pick))
+      @settle_all(prefix + [pick], next_low, parameter, edit narrowed)
+    }
+
+    for at in row_count..@rows.size { candidates.push(at) }
+  }
 }
 
-// Puts the group in the first row that can take it, or in a new one, or records that it's
+// Does the same for a prefix that lacks just one pick. Nearly all groups have a row by now, and one
+// pass over the rows that hold the prefix confirms that for all of a parameter's values.
+fn Grower.settle_last(
+  edit self,
+  prefix: [Pick],
+  low: Size,
+  high: Size,
+  edit candidates: List<Size>,
+) {
+  var holders = candidates.filter(at => @rows[at].has_all(prefix)), is_covered = List<Bool>()
+  for parameter in low..high {
+    @mark_values(holders, parameter, edit is_covered)
+    if not is_covered.has(false) { continue }
+
+    open = candidates.filter(at => {
+      not (@rows[at].is_fixed[parameter] and is_covered[@rows[at].values[parameter]])
+    })
+
+    row_count = @rows.size
+    for value in 0..@sizes[parameter] {
+      if not is_covered[value] { @settle(prefix + [Pick { parameter, value }], open) }
+    }
+
+    for at in row_count..@rows.size { candidates.push(at) }
+    holders = candidates.filter(at => @rows[at].has_all(prefix))
+  }
+}
+
+// Sets a flag for each of the parameter's values, which says whether one of these rows has it
+// fixed.
+fn Grower.mark_values(self, holders: [Size], parameter: Size, edit is_covered: List<Bool>) {
+  is_covered.clear()
+  is_covered.grow_by(@sizes[parameter], false)
+  for at in holders {
+    row = @rows[at]
+    if row.is_fixed[parameter] { is_covered[row.values[parameter]] = true }
+  }
+}
+
+// Puts the group in the first candidate that can take it, or in a new row, or records that it's
 // impossible.
 fn Grower.settle(edit self, group: [Pick], candidates: [Size]) {
-  if candidates.any(at => group.all(pick => @rows[at].has(pick))) { return }
-
   new_row = @row_for(group) catch _ { return @impossible.push(group) }
   for at in candidates {
     edit row = @rows[at]

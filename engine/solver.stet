@@ -20,6 +20,8 @@ pub fn Draft.has(self, pick: Pick) -> Bool {
   @is_fixed[pick.parameter] and @values[pick.parameter] == pick.value
 }
 
+pub fn Draft.has_all(self, picks: [Pick]) -> Bool { picks.all(pick => @has(pick)) }
+
 // Whether the pick agrees with what's fixed. An exclusion may still rule it out.
 pub fn Draft.has_room_for(self, pick: Pick) -> Bool {
   not @is_fixed[pick.parameter] or @values[pick.parameter] == pick.value
@@ -91,7 +93,7 @@ fn Solver.repair(self, edit draft: Draft, suspects: [Size]) -> Outcome {
 
 // Finds an exclusion whose picks are all fixed, so that no change can mend it.
 fn Solver.dead_end(self, draft: Draft, among: [Size]) -> Size? {
-  try among.first_where(at => @problem.exclusions[at].all(pick => draft.has(pick)))
+  try among.first_where(at => draft.has_all(@problem.exclusions[at]))
 }
 
 // Chooses the free parameter to decide next. One with few values left fails soonest, if it fails.

@@ -31,8 +31,9 @@ pub fn grow(problem: Problem, strength: Size) -> Solution {
   require 1 <= strength <= problem.sizes.size
 
   numbering = Numbering.new(problem.sizes, strength) else fail Refusal.too_many_groups
-  solver = Solver(problem)
-  var grower = Grower { blank: solver.blank_draft(), solver, sizes: problem.sizes, strength }
+  var solver = Solver(problem)
+  blank = solver.blank_draft()
+  var grower = Grower { blank, solver, sizes: problem.sizes, strength }
   for at, picks in problem.required {
     row = grower.row_for(picks) catch conflict { fail Refusal.illegal_row(at, conflict.picks) }
     grower.rows.push(row)
@@ -163,7 +164,7 @@ fn Grower.settle(edit self, group: [Pick], candidates: [Size]) {
 }
 
 // Returns a legal row with only the picks fixed.
-fn Grower.row_for(self, picks: [Pick]) -> Draft fails Conflict {
+fn Grower.row_for(edit self, picks: [Pick]) -> Draft fails Conflict {
   var row = @blank else fail Conflict { picks: [] }
   if @solver.fix(edit row, picks) is :conflict(blamed) { fail Conflict { picks: blamed } }
   row

@@ -2,9 +2,12 @@
 //
 // The search starts from a row that's nearly legal, and only changes parameters of the exclusions
 // that it breaks. Each dead end names the picks that caused it, so the search jumps back over the
-// choices that had nothing to do with it.
+// choices that had nothing to do with it. The smallest such conflicts are kept for later searches.
 
 import ./problem { Pick, Problem, has_picks }
+
+// Larger conflicts are so many that checking them was measured to cost more than it saved.
+const max_learned_size = 2
 
 // A row that's still being decided. Its fixed values are final. The others may yet change, and
 // meanwhile they show that the fixed ones can be completed to a legal row.
@@ -13,8 +16,9 @@ pub data Draft { values: List<Size>, is_fixed: List<Bool> }
 // A conflict holds picks that no legal row has all of.
 pub type Outcome = solved | conflict(List<Pick>)
 
-// mentions[parameter][value] has the positions of the exclusions that have that pick.
-pub type Solver { problem: Problem, mentions: List<List<List<Size>>> }
+// A ban is an exclusion, or a conflict that was learned from them. mentions[parameter][value] has
+// the positions of the bans that have that pick.
+pub type Solver { problem: Problem, bans: List<List<Pick>>, mentions: List<List<List<Size>>> }
 
 pub fn Draft.has(self, pick: Pick) -> Bool {
   @is_fixed[pick.parameter] and @values[pick.parameter] == pick.value
@@ -28,26 +32,29 @@ pub fn Draft.has_room_for(self, pick: Pick) -> Bool {
 }
 
 pub fn Solver.new(take problem: Problem) -> Solver {
-  var mentions = problem.sizes.map(size => List.filled(size, List<Size>()))
-  for at, exclusion in problem.exclusions {
-    for pick in exclusion { mentions[pick.parameter][pick.value].push(at) }
-  }
+  mentions = problem.sizes.map(size => List.filled(size, List<Size>()))
+  var solver = Solver { problem, bans: [], mentions }
+  for exclusion in problem.exclusions { solver.ban(exclusion) }
+  solver
+}
 
-  Solver { problem, mentions }
+fn Solver.ban(edit self, picks: [Pick]) {
+  for pick in picks { @mentions[pick.parameter][pick.value].push(@bans.size) }
+  @bans.push(picks)
 }
 
 // Returns a legal row with nothing fixed, or none if the exclusions leave no legal row.
-pub fn Solver.blank_draft(self) -> Draft? {
+pub fn Solver.blank_draft(edit self) -> Draft? {
   width = @problem.sizes.size
   var draft = Draft { values: List.filled(width, Size(0)), is_fixed: List.filled(width, false) }
-  every_exclusion = List.filled_by(@problem.exclusions.size, at => Size(at))
-  if @repair(edit draft, every_exclusion) is :solved { draft } else { none }
+  broken = @broken_among(draft.values, List.filled_by(@bans.size, at => Size(at)))
+  if @repair(edit draft, broken) is :solved { draft } else { none }
 }
 
 // Fixes the picks in a legal draft, and changes its other free values to keep it legal. After a
 // conflict the draft is as it was. It must have room for the picks, which must not share a
 // parameter.
-pub fn Solver.fix(self, edit draft: Draft, picks: [Pick]) -> Outcome {
+pub fn Solver.fix(edit self, edit draft: Draft, picks: [Pick]) -> Outcome {
   var trial = copy draft, suspects = List<Size>()
   for pick in picks {
     if trial.values[pick.parameter] != pick.value {
@@ -58,25 +65,31 @@ pub fn Solver.fix(self, edit draft: Draft, picks: [Pick]) -> Outcome {
     trial.is_fixed[pick.parameter] = true
   }
 
-  outcome = @repair(edit trial, suspects)
+  outcome = @repair(edit trial, @broken_among(trial.values, suspects))
   if outcome is :solved { draft = trial }
   outcome
 }
 
-// Changes free values until the draft is legal. Only the suspects can be broken at the start. After
-// a conflict the draft is as it was, and the conflict's picks are all fixed in it.
-fn Solver.repair(self, edit draft: Draft, suspects: [Size]) -> Outcome {
-  broken = suspects.filter(at => has_picks(draft.values, @problem.exclusions[at]))
+fn Solver.broken_among(self, row: [Size], suspects: [Size]) -> List<Size> {
+  suspects.filter(at => has_picks(row, @bans[at]))
+}
+
+// Changes free values until the draft is legal, given some bans that it breaks, which include all
+// the exclusions that it does. After a conflict the draft is as it was, and the conflict's picks
+// are all fixed in it.
+fn Solver.repair(edit self, edit draft: Draft, broken: [Size]) -> Outcome {
   if broken.is_empty() { return :solved }
-  if @dead_end(draft, broken) is some(at) { return :conflict(@problem.exclusions[at]) }
+  if broken.first_where(at => draft.has_all(@bans[at])) is some(at) { return :conflict(@bans[at]) }
 
   parameter = @tightest_parameter(draft, broken)
   original = draft.values[parameter]
   var blamed = List<Pick>()
-  for value in 0..@problem.sizes[parameter] {
+  for value in @values_to_try(draft, parameter) {
     draft.values[parameter] = value
     draft.is_fixed[parameter] = true
-    outcome = @repair(edit draft, broken + @mentions[parameter][value])
+    var now_broken = @broken_among(draft.values, broken)
+    now_broken.append(@broken_among(draft.values, @mentions[parameter][value]))
+    outcome = @repair(edit draft, now_broken)
     draft.is_fixed[parameter] = false
     :conflict(picks) = outcome else return :solved
     draft.values[parameter] = original
@@ -88,32 +101,35 @@ fn Solver.repair(self, edit draft: Draft, suspects: [Size]) -> Outcome {
     }
   }
 
+  if blamed.size <= max_learned_size { @ban(blamed) }
   :conflict(blamed)
-}
-
-// Finds an exclusion whose picks are all fixed, so that no change can mend it.
-fn Solver.dead_end(self, draft: Draft, among: [Size]) -> Size? {
-  try among.first_where(at => draft.has_all(@problem.exclusions[at]))
 }
 
 // Chooses the free parameter to decide next. One with few values left fails soonest, if it fails.
 fn Solver.tightest_parameter(self, draft: Draft, broken: [Size]) -> Size {
   var free = List<Size>()
   for at in broken {
-    for pick in @problem.exclusions[at] {
+    for pick in @bans[at] {
       if not draft.is_fixed[pick.parameter] { free.push_unique(pick.parameter) }
     }
   }
 
   free.min_by(parameter => @values_left(draft, parameter))
-    else panic("a broken exclusion that isn't a dead end has a free parameter")
+    else panic("a broken ban that isn't wholly fixed has a free parameter")
 }
 
 // Counts the values of a free parameter that wouldn't be a dead end at once.
 fn Solver.values_left(self, draft: Draft, parameter: Size) -> Int {
-  @mentions[parameter].count(mentions => {
-    not mentions.any(at => {
-      @problem.exclusions[at].all(pick => pick.parameter == parameter or draft.has(pick))
-    })
+  @mentions[parameter].count(bans => {
+    not bans.any(at => @bans[at].all(pick => pick.parameter == parameter or draft.has(pick)))
   })
+}
+
+// Returns all of a parameter's values, beginning with those that would break the fewest bans.
+fn Solver.values_to_try(self, draft: Draft, parameter: Size) -> List<Size> {
+  costs = @mentions[parameter].map(bans => bans.count(at => {
+    @bans[at].all(pick => pick.parameter == parameter or draft.values[pick.parameter] == pick.value)
+  }))
+
+  List.filled_by(costs.size, value => Size(value)).sorted_by(value => costs[value])
 }

@@ -7,7 +7,7 @@ test "picks are fixed exactly when some legal row has them" (seed: u32) {
   var rng = random.new(seed)
   problem = random_problem(edit rng)
   legal = legal_rows(problem)
-  solver = Solver(problem)
+  var solver = Solver(problem)
   blank = solver.blank_draft()
   expect (blank is none) == legal.is_empty()
 
@@ -35,7 +35,7 @@ test "picks are fixed exactly when some legal row has them" (seed: u32) {
 test "a conflict is followed along a chain, and blames only its ends" {
   // Each parameter that's 1 forces the next to be 1. The last parameter has no part in it.
   exclusions = List.filled_by(200, at => [pick(at, 1), pick(at + 1, 0)].list())
-  solver = Solver(Problem { sizes: List.filled(202, Size(2)), exclusions })
+  var solver = Solver(Problem { sizes: List.filled(202, Size(2)), exclusions })
   var draft = solver.blank_draft() else panic("all zeros is legal")
   :conflict(blamed) =
     solver.fix(edit draft, [pick(0, 1), pick(200, 0), pick(201, 1)]) else panic("no conflict")
@@ -51,7 +51,24 @@ test "choices that have nothing to do with a conflict aren't retried" {
     for value in 1..3 { exclusions.push([pick(a, value), pick(b, value)]) }
   }
 
-  solver = Solver(Problem { sizes: List.filled(64, Size(3)), exclusions })
+  var solver = Solver(Problem { sizes: List.filled(64, Size(3)), exclusions })
   var draft = solver.blank_draft() else panic("all zeros is legal")
   expect solver.fix(edit draft, [pick(0, 1)]) == :conflict([pick(0, 1)])
+}
+
+test "a dead end isn't explored twice" {
+  // Each of twenty values has to be larger than the one before. Without learning, the search would
+  // try every rising run before it saw that starting at 21 leaves too little room.
+  var exclusions = List<List<Pick>>()
+  for at in 1..20 {
+    for before in 0..40 {
+      for value in 0..=before { exclusions.push([pick(at - 1, before), pick(at, value)]) }
+    }
+  }
+
+  var solver = Solver(Problem { sizes: List.filled(20, Size(40)), exclusions })
+  var draft = solver.blank_draft() else panic("0, 1, 2 and so on is legal")
+  expect solver.fix(edit draft, [pick(0, 21)]) == :conflict([pick(0, 21)])
+  expect solver.fix(edit draft, [pick(0, 20)]) is :solved
+  expect draft.values == List.filled_by(20, at => Size(20 + at))
 }

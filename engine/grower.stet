@@ -4,8 +4,9 @@
 // parameter's turn first gives it a value in the rows so far. It then settles the groups that begin
 // with that parameter: each gets a row, or is found impossible.
 
+import ./draft { Draft }
 import ./problem { Pick, Problem }
-import ./solver { Draft, Solver }
+import ./solver { Solver }
 import ./tally { Numbering, Tally }
 
 // illegal_row has the position of the first illegal required row, and some of its picks that no
@@ -20,7 +21,6 @@ pub data Solution { rows: List<List<Size>>, impossible: List<List<Pick>> }
 // New rows start as a copy of blank, which is none if no row is legal.
 type Grower {
   solver: Solver,
-  sizes: List<Size>,
   strength: Size,
   blank: Draft?,
   rows: List<Draft> = [],
@@ -33,7 +33,7 @@ pub fn grow(problem: Problem, strength: Size) -> Solution {
   numbering = Numbering.new(problem.sizes, strength) else fail Refusal.too_many_groups
   var solver = Solver(problem)
   blank = solver.blank_draft()
-  var grower = Grower { blank, solver, sizes: problem.sizes, strength }
+  var grower = Grower { blank, solver, strength }
   for at, picks in problem.required {
     row = grower.row_for(picks) catch conflict { fail Refusal.illegal_row(at, conflict.picks) }
     grower.rows.push(row)
@@ -51,7 +51,7 @@ pub fn grow(problem: Problem, strength: Size) -> Solution {
 // Gives the parameter, in each row, the legal value that adds the most groups. If no value would
 // add any, it stays free for a group that needs it later.
 fn Grower.extend_rows(edit self, numbering: Numbering, parameter: Size) {
-  var tally = Tally(numbering, parameter), uses = List.filled(@sizes[parameter], 0)
+  var tally = Tally(numbering, parameter), uses = List.filled(@solver.problem.sizes[parameter], 0)
 
   // A required row may have its value already, and the others needn't repeat what it covers.
   for row in @rows {
@@ -100,7 +100,7 @@ fn Grower.settle_all(
   next_low = @strength - prefix.size - 2
   for parameter in low..high {
     row_count = @rows.size
-    for value in 0..@sizes[parameter] {
+    for value in 0..@solver.problem.sizes[parameter] {
       pick = Pick { parameter, value }
       var narrowed = candidates.filter(at => @rows[at].has_room_for(pick))
       @settle_all(prefix + [pick], next_low, parameter, edit narrowed)
@@ -129,7 +129,7 @@ fn Grower.settle_last(
     })
 
     row_count = @rows.size
-    for value in 0..@sizes[parameter] {
+    for value in 0..@solver.problem.sizes[parameter] {
       if not is_covered[value] { @settle(prefix + [Pick { parameter, value }], open) }
     }
 
@@ -142,7 +142,7 @@ fn Grower.settle_last(
 // fixed.
 fn Grower.mark_values(self, holders: [Size], parameter: Size, edit is_covered: List<Bool>) {
   is_covered.clear()
-  is_covered.grow_by(@sizes[parameter], false)
+  is_covered.grow_by(@solver.problem.sizes[parameter], false)
   for at in holders {
     row = @rows[at]
     if row.is_fixed[parameter] { is_covered[row.values[parameter]] = true }

@@ -4,50 +4,30 @@
 // that it breaks. Each dead end names the picks that caused it, so the search jumps back over the
 // choices that had nothing to do with it. The smallest such conflicts are kept for later searches.
 
-import ./problem { Pick, Problem, has_picks }
+import ./bans { Bans }
+import ./draft { Draft }
+import ./problem { Pick, Problem }
 
 // Larger conflicts are so many that checking them was measured to cost more than it saved.
 const max_learned_size = 2
 
-// A row that's still being decided. Its fixed values are final. The others may yet change, and
-// meanwhile they show that the fixed ones can be completed to a legal row.
-pub data Draft { values: List<Size>, is_fixed: List<Bool> }
-
 // A conflict holds picks that no legal row has all of.
 pub type Outcome = solved | conflict(List<Pick>)
 
-// A ban is an exclusion, or a conflict that was learned from them. mentions[parameter][value] has
-// the positions of the bans that have that pick.
-pub type Solver { problem: Problem, bans: List<List<Pick>>, mentions: List<List<List<Size>>> }
-
-pub fn Draft.has(self, pick: Pick) -> Bool {
-  @is_fixed[pick.parameter] and @values[pick.parameter] == pick.value
-}
-
-pub fn Draft.has_all(self, picks: [Pick]) -> Bool { picks.all(pick => @has(pick)) }
-
-// Whether the pick agrees with what's fixed. An exclusion may still rule it out.
-pub fn Draft.has_room_for(self, pick: Pick) -> Bool {
-  not @is_fixed[pick.parameter] or @values[pick.parameter] == pick.value
-}
+// The bans are the exclusions, and then the conflicts that were learned from them.
+pub type Solver { pub readonly problem: Problem, bans: Bans }
 
 pub fn Solver.new(take problem: Problem) -> Solver {
-  mentions = problem.sizes.map(size => List.filled(size, List<Size>()))
-  var solver = Solver { problem, bans: [], mentions }
-  for exclusion in problem.exclusions { solver.ban(exclusion) }
-  solver
-}
-
-fn Solver.ban(edit self, picks: [Pick]) {
-  for pick in picks { @mentions[pick.parameter][pick.value].push(@bans.size) }
-  @bans.push(picks)
+  var bans = Bans(problem.sizes)
+  for exclusion in problem.exclusions { bans.add(exclusion) }
+  Solver { problem, bans }
 }
 
 // Returns a legal row with nothing fixed, or none if the exclusions leave no legal row.
 pub fn Solver.blank_draft(edit self) -> Draft? {
   width = @problem.sizes.size
   var draft = Draft { values: List.filled(width, Size(0)), is_fixed: List.filled(width, false) }
-  broken = @broken_among(draft.values, List.filled_by(@bans.size, at => Size(at)))
+  broken = @bans.broken_among(draft.values, List.filled_by(@bans.all.size, at => Size(at)))
   if @repair(edit draft, broken) is :solved { draft } else { none }
 }
 
@@ -59,19 +39,15 @@ pub fn Solver.fix(edit self, edit draft: Draft, picks: [Pick]) -> Outcome {
   for pick in picks {
     if trial.values[pick.parameter] != pick.value {
       trial.values[pick.parameter] = pick.value
-      suspects.extend(@mentions[pick.parameter][pick.value])
+      suspects.extend(@bans.mentions[pick.parameter][pick.value])
     }
 
     trial.is_fixed[pick.parameter] = true
   }
 
-  outcome = @repair(edit trial, @broken_among(trial.values, suspects))
+  outcome = @repair(edit trial, @bans.broken_among(trial.values, suspects))
   if outcome is :solved { draft = trial }
   outcome
-}
-
-fn Solver.broken_among(self, row: [Size], suspects: [Size]) -> List<Size> {
-  suspects.filter(at => has_picks(row, @bans[at]))
 }
 
 // Changes free values until the draft is legal, given some bans that it breaks, which include all
@@ -79,7 +55,9 @@ fn Solver.broken_among(self, row: [Size], suspects: [Size]) -> List<Size> {
 // are all fixed in it.
 fn Solver.repair(edit self, edit draft: Draft, broken: [Size]) -> Outcome {
   if broken.is_empty() { return :solved }
-  if broken.first_where(at => draft.has_all(@bans[at])) is some(at) { return :conflict(@bans[at]) }
+  if broken.first_where(at => draft.has_all(@bans.all[at])) is some(at) {
+    return :conflict(@bans.all[at])
+  }
 
   parameter = @tightest_parameter(draft, broken)
   original = draft.values[parameter]
@@ -87,8 +65,8 @@ fn Solver.repair(edit self, edit draft: Draft, broken: [Size]) -> Outcome {
   for value in @values_to_try(draft, parameter) {
     draft.values[parameter] = value
     draft.is_fixed[parameter] = true
-    var now_broken = @broken_among(draft.values, broken)
-    now_broken.append(@broken_among(draft.values, @mentions[parameter][value]))
+    var now_broken = @bans.broken_among(draft.values, broken)
+    now_broken.append(@bans.broken_among(draft.values, @bans.mentions[parameter][value]))
     outcome = @repair(edit draft, now_broken)
     draft.is_fixed[parameter] = false
     :conflict(picks) = outcome else return :solved
@@ -101,7 +79,7 @@ fn Solver.repair(edit self, edit draft: Draft, broken: [Size]) -> Outcome {
     }
   }
 
-  if blamed.size <= max_learned_size { @ban(blamed) }
+  if blamed.size <= max_learned_size { @bans.add(blamed) }
   :conflict(blamed)
 }
 
@@ -109,7 +87,7 @@ fn Solver.repair(edit self, edit draft: Draft, broken: [Size]) -> Outcome {
 fn Solver.tightest_parameter(self, draft: Draft, broken: [Size]) -> Size {
   var free = List<Size>()
   for at in broken {
-    for pick in @bans[at] {
+    for pick in @bans.all[at] {
       if not draft.is_fixed[pick.parameter] { free.push_unique(pick.parameter) }
     }
   }
@@ -120,15 +98,19 @@ fn Solver.tightest_parameter(self, draft: Draft, broken: [Size]) -> Size {
 
 // Counts the values of a free parameter that wouldn't be a dead end at once.
 fn Solver.values_left(self, draft: Draft, parameter: Size) -> Int {
-  @mentions[parameter].count(bans => {
-    not bans.any(at => @bans[at].all(pick => pick.parameter == parameter or draft.has(pick)))
+  @bans.mentions[parameter].count(mentions => {
+    not mentions.any(
+      at => @bans.all[at].all(pick => pick.parameter == parameter or draft.has(pick))
+    )
   })
 }
 
 // Returns all of a parameter's values, beginning with those that would break the fewest bans.
 fn Solver.values_to_try(self, draft: Draft, parameter: Size) -> List<Size> {
-  costs = @mentions[parameter].map(bans => bans.count(at => {
-    @bans[at].all(pick => pick.parameter == parameter or draft.values[pick.parameter] == pick.value)
+  costs = @bans.mentions[parameter].map(mentions => mentions.count(at => {
+    @bans.all[at].all(
+      pick => pick.parameter == parameter or draft.values[pick.parameter] == pick.value
+    )
   }))
 
   List.filled_by(costs.size, value => Size(value)).sorted_by(value => costs[value])

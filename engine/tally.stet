@@ -3,7 +3,7 @@
 // Each such group is a value of the new parameter and a stem, which is the group's other picks. The
 // tally only guides the choice of values, so a mistake here would cost rows, but not coverage.
 
-import ./solver { Draft }
+import ./draft { Draft }
 
 // counts[k][p] is the number of ways to make k picks for different parameters below p. That numbers
 // the stems without gaps: by the highest parameter, then its value, and then the rest likewise.

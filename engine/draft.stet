@@ -8,9 +8,37 @@ pub fn Draft.has(self, pick: Pick) -> Bool {
   @is_fixed[pick.parameter] and @values[pick.parameter] == pick.value
 }
 
-pub fn Draft.has_all(self, picks: [Pick]) -> Bool { picks.all(pick => @has(pick)) }
+pub fn Draft.has_all(self, picks: [Pick]) -> Bool {
+  claim result == @holds(picks)
+
+  picks.all(pick => @has(pick))
+}
 
 // Whether the pick agrees with what's fixed. An exclusion may still rule it out.
 pub fn Draft.has_room_for(self, pick: Pick) -> Bool {
   not @is_fixed[pick.parameter] or @values[pick.parameter] == pick.value
+}
+
+// The claims are written in these terms, which are never compiled.
+
+pub spec fn Draft.holds_pick(self, pick: Pick) -> Bool {
+  pick.parameter < @is_fixed.size
+    and @is_fixed[pick.parameter]
+    and pick.parameter < @values.size
+    and @values[pick.parameter] == pick.value
+}
+
+pub spec fn Draft.holds(self, picks: [Pick]) -> Bool {
+  every pick in picks { @holds_pick(pick) }
+}
+
+pub spec fn Draft.is_legal(self, problem: Problem) -> Bool {
+  @is_fixed.size == @values.size and problem.allows(@values)
+}
+
+// All that was fixed in the earlier draft is still fixed, to the same values.
+pub spec fn Draft.keeps(self, earlier: Draft) -> Bool {
+  every pick: Pick {
+    if earlier.holds_pick(pick) { @holds_pick(pick) }
+  }
 }

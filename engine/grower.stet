@@ -5,7 +5,7 @@
 // with that parameter: each gets a row, or is found impossible.
 
 import ./draft { Draft }
-import ./problem { Pick, Problem }
+import ./problem { Pick, Problem, shows }
 import ./solver { Solver }
 import ./tally { Numbering, Tally }
 
@@ -26,20 +26,54 @@ type Grower {
   rows: List<Draft> = [],
   impossible: List<List<Pick>> = [],
 }
+  claim every row in @rows { row.is_legal(@solver.problem) }
+  claim every group in @impossible { @solver.problem.rules_out(group) }
+  claim if @blank is some(blank) {
+    blank.is_legal(@solver.problem) and not blank.is_fixed.has(true)
+  } else {
+    @solver.problem.rules_out([])
+  }
 
-pub fn grow(problem: Problem, strength: Size) -> Solution {
+pub fn grow(problem: Problem, strength: Size) -> Solution fails Refusal {
   require 1 <= strength <= problem.sizes.size
+  claim terminates
+  claim if succeeds {
+    every row in result.rows { problem.allows(row) }
+  }
+
+  claim if succeeds {
+    every group in result.impossible { problem.rules_out(group) }
+  }
+
+  claim if succeeds {
+    problem.required.size <= result.rows.size
+      and every at, picks in problem.required { shows(result.rows[at], picks) }
+  }
+
+  claim if fails Refusal.illegal_row(at, blamed) {
+    at < problem.required.size
+      and problem.rules_out(blamed)
+      and every pick in blamed { problem.required[at].has(pick) }
+  }
 
   numbering = Numbering.new(problem.sizes, strength) else fail Refusal.too_many_groups
   var solver = Solver(problem)
+
+  // allow(slow-guard): the sizes are only checked once.
   blank = solver.blank_draft()
   var grower = Grower { blank, solver, strength }
   for at, picks in problem.required {
+    invariant grower.solver.problem == problem and grower.strength == strength
+    invariant grower.rows.size == at and grower.holds_first(problem.required[..at])
+
     row = grower.row_for(picks) catch conflict { fail Refusal.illegal_row(at, conflict.picks) }
     grower.rows.push(row)
   }
 
   for parameter in strength - 1..problem.sizes.size {
+    invariant grower.solver.problem == problem and grower.strength == strength
+    invariant grower.holds_first(problem.required)
+
     grower.extend_rows(numbering, parameter)
     var every_row = List.filled_by(grower.rows.size, at => Size(at))
     grower.settle_all([], parameter, parameter + 1, edit every_row)
@@ -51,6 +85,8 @@ pub fn grow(problem: Problem, strength: Size) -> Solution {
 // Gives the parameter, in each row, the legal value that adds the most groups. If no value would
 // add any, it stays free for a group that needs it later.
 fn Grower.extend_rows(edit self, numbering: Numbering, parameter: Size) {
+  claim @grew_from(old self)
+
   var tally = Tally(numbering, parameter), uses = List.filled(@solver.problem.sizes[parameter], 0)
 
   // A required row may have its value already, and the others needn't repeat what it covers.
@@ -61,19 +97,26 @@ fn Grower.extend_rows(edit self, numbering: Numbering, parameter: Size) {
     }
   }
 
-  for edit row in @rows {
-    if row.is_fixed[parameter] { continue }
-    stems = tally.open_stems(row)
+  for at in 0..@rows.size {
+    invariant @grew_from(old self)
+
+    if @rows[at].is_fixed[parameter] { continue }
+    stems = tally.open_stems(@rows[at])
     var gains = tally.gains(stems)
 
     // A tie goes to the value that's been used least, which keeps the column balanced.
     while gains.find_max_by(gain => gain) is some(first) and gains[first] > 0 {
+      invariant @grew_from(old self)
+      decreases gains.count(gain => gain > 0)
+
       var value = first
       for other, gain in gains {
+        invariant 0 <= value < gains.size and gains[value] > 0
+
         if gain == gains[value] and uses[other] < uses[value] { value = other }
       }
 
-      if @solver.fix(edit row, [Pick { parameter, value }]) is :solved {
+      if @try_to_place(at, [Pick { parameter, value }]) {
         tally.record(stems, value)
         uses[value] += 1
         break
@@ -94,15 +137,24 @@ fn Grower.settle_all(
   high: Size,
   edit candidates: List<Size>,
 ) {
+  claim @grew_from(old self)
+  decreases high
+
   if prefix.size + 1 == @strength { return @settle_last(prefix, low, high, edit candidates) }
 
   // A lower parameter than this would leave too few to finish the group.
   next_low = @strength - prefix.size - 2
   for parameter in low..high {
+    invariant @grew_from(old self)
+
     row_count = @rows.size
     for value in 0..@solver.problem.sizes[parameter] {
+      invariant @grew_from(old self)
+
       pick = Pick { parameter, value }
       var narrowed = candidates.filter(at => @rows[at].has_room_for(pick))
+
+      // allow(deep-input): it goes no deeper than the strength.
       @settle_all(prefix + [pick], next_low, parameter, edit narrowed)
     }
 
@@ -119,8 +171,12 @@ fn Grower.settle_last(
   high: Size,
   edit candidates: List<Size>,
 ) {
+  claim @grew_from(old self)
+
   var holders = candidates.filter(at => @rows[at].has_all(prefix)), is_covered = List<Bool>()
   for parameter in low..high {
+    invariant @grew_from(old self)
+
     @mark_values(holders, parameter, edit is_covered)
     if not is_covered.has(false) { continue }
 
@@ -130,6 +186,8 @@ fn Grower.settle_last(
 
     row_count = @rows.size
     for value in 0..@solver.problem.sizes[parameter] {
+      invariant @grew_from(old self)
+
       if not is_covered[value] { @settle(prefix + [Pick { parameter, value }], open) }
     }
 
@@ -152,20 +210,51 @@ fn Grower.mark_values(self, holders: [Size], parameter: Size, edit is_covered: L
 // Puts the group in the first candidate that can take it, or in a new row, or records that it's
 // impossible.
 fn Grower.settle(edit self, group: [Pick], candidates: [Size]) {
+  claim @grew_from(old self)
+
   new_row = @row_for(group) catch _ { return @impossible.push(group) }
   for at in candidates {
-    edit row = @rows[at]
-    if group.all(pick => row.has_room_for(pick)) and @solver.fix(edit row, group) is :solved {
-      return
-    }
+    invariant @grew_from(old self)
+
+    if group.all(pick => @rows[at].has_room_for(pick)) and @try_to_place(at, group) { return }
   }
 
   @rows.push(new_row)
 }
 
+// Fixes the picks in a row, unless that would leave no legal way to finish it.
+fn Grower.try_to_place(edit self, at: Size, picks: [Pick]) -> Bool {
+  claim @grew_from(old self)
+  claim if result { at < @rows.size and @rows[at].holds(picks) }
+
+  @solver.fix(edit @rows[at], picks) is :solved
+}
+
 // Returns a legal row with only the picks fixed.
 fn Grower.row_for(edit self, picks: [Pick]) -> Draft fails Conflict {
+  claim @grew_from(old self) and @rows == old @rows
+  claim if succeeds { result.is_legal(@solver.problem) and result.holds(picks) }
+  claim if fails Conflict { picks: blamed } {
+    @solver.problem.rules_out(blamed) and every pick in blamed { picks.has(pick) }
+  }
+
   var row = @blank else fail Conflict { picks: [] }
   if @solver.fix(edit row, picks) is :conflict(blamed) { fail Conflict { picks: blamed } }
   row
+}
+
+// The claims are written in these terms, which are never compiled.
+
+// The task is the same, and nothing that was fixed or reported has been lost.
+spec fn Grower.grew_from(self, earlier: Grower) -> Bool {
+  @solver.problem == earlier.solver.problem
+    and @strength == earlier.strength
+    and earlier.impossible.is_prefix_of(@impossible)
+    and earlier.rows.size <= @rows.size
+    and every at, row in earlier.rows { @rows[at].keeps(row) }
+}
+
+// The first rows hold these picks, in order.
+spec fn Grower.holds_first(self, required: [List<Pick>]) -> Bool {
+  required.size <= @rows.size and every at, picks in required { @rows[at].holds(picks) }
 }

@@ -15,5 +15,29 @@ pub data Problem {
 }
 
 pub fn has_picks(row: [Size], picks: [Pick]) -> Bool {
+  claim result == shows(row, picks)
+
   picks.all(pick => row[pick.parameter] == pick.value)
+}
+
+// The claims are written in these terms, which are never compiled.
+
+// The row has one value for each parameter.
+pub spec fn is_row(sizes: [Size], row: [Size]) -> Bool {
+  row.size == sizes.size and every parameter, value in row { value < sizes[parameter] }
+}
+
+pub spec fn shows(row: [Size], picks: [Pick]) -> Bool {
+  every pick in picks {
+    pick.parameter < row.size and row[pick.parameter] == pick.value
+  }
+}
+
+pub spec fn Problem.allows(self, row: [Size]) -> Bool {
+  is_row(@sizes, row) and every exclusion in @exclusions { not shows(row, exclusion) }
+}
+
+// No legal row has all of these picks.
+pub spec fn Problem.rules_out(self, picks: [Pick]) -> Bool {
+  every row: List<Size> { not (@allows(row) and shows(row, picks)) }
 }

@@ -58,6 +58,8 @@ pub fn Tally.open_stems(self, row: Draft) -> List<Size> {
 // Finishes a stem whose number so far is base, in each way that makes `left` more picks below
 // `end`.
 fn Tally.find_stems(self, row: Draft, left: Size, end: Size, base: Size, edit stems: List<Size>) {
+  decreases left
+
   if left == 0 {
     if @is_missing.chunk(base, @stride).any(bits => bits != 0) { stems.push(base) }
     return
@@ -67,6 +69,8 @@ fn Tally.find_stems(self, row: Draft, left: Size, end: Size, base: Size, edit st
   for parameter in left - 1..end {
     if not row.is_fixed[parameter] { continue }
     offset = counts[left][parameter] + row.values[parameter] * counts[left - 1][parameter]
+
+    // allow(deep-input): it goes no deeper than the strength.
     @find_stems(row, left - 1, parameter, base + offset, edit stems)
   }
 }

@@ -50,6 +50,14 @@ pub fn grow(problem: Problem, strength: Size) -> Solution fails Refusal {
       and every at, picks in problem.required { shows(result.rows[at], picks) }
   }
 
+  claim if succeeds {
+    every group: List<Pick> {
+      if is_group(problem.sizes, strength, group) {
+        result.impossible.has(group) or any row in result.rows { shows(row, group) }
+      }
+    }
+  }
+
   claim if fails Refusal.illegal_row(at, blamed) {
     at < problem.required.size
       and problem.rules_out(blamed)
@@ -73,10 +81,17 @@ pub fn grow(problem: Problem, strength: Size) -> Solution fails Refusal {
   for parameter in strength - 1..problem.sizes.size {
     invariant grower.solver.problem == problem and grower.strength == strength
     invariant grower.holds_first(problem.required)
+    invariant grower.has_settled_all([], strength - 1, parameter)
 
     grower.extend_rows(numbering, parameter)
     var every_row = List.filled_by(grower.rows.size, at => Size(at))
     grower.settle_all([], parameter, parameter + 1, edit every_row)
+  }
+
+  prove every group: List<Pick> {
+    if is_group(problem.sizes, strength, group) { grower.has_settled(group) }
+  } by {
+    leaves_room(group, 0)
   }
 
   Solution { rows: grower.rows.map(row => row.values), impossible: grower.impossible }
@@ -137,7 +152,8 @@ fn Grower.settle_all(
   high: Size,
   edit candidates: List<Size>,
 ) {
-  claim @grew_from(old self)
+  proved require prefix.size < @strength
+  claim @grew_from(old self) and @has_settled_all(prefix, low, high)
   decreases high
 
   if prefix.size + 1 == @strength { return @settle_last(prefix, low, high, edit candidates) }
@@ -145,17 +161,24 @@ fn Grower.settle_all(
   // A lower parameter than this would leave too few to finish the group.
   next_low = @strength - prefix.size - 2
   for parameter in low..high {
-    invariant @grew_from(old self)
+    invariant @grew_from(old self) and @has_settled_all(prefix, low, parameter)
 
     row_count = @rows.size
     for value in 0..@solver.problem.sizes[parameter] {
-      invariant @grew_from(old self)
+      invariant @grew_from(old self) and @has_settled_all(prefix, low, parameter)
+      invariant @has_settled_values(prefix, parameter, value)
 
       pick = Pick { parameter, value }
       var narrowed = candidates.filter(at => @rows[at].has_room_for(pick))
 
       // allow(deep-input): it goes no deeper than the strength.
       @settle_all(prefix + [pick], next_low, parameter, edit narrowed)
+      prove every group: List<Pick> {
+        if @continues(prefix, group) and group[prefix.size] == pick { @has_settled(group) }
+      } by {
+        leaves_room(group, prefix.size + 1)
+        prove (prefix + [pick]).is_prefix_of(group)
+      }
     }
 
     for at in row_count..@rows.size { candidates.push(at) }
@@ -171,11 +194,13 @@ fn Grower.settle_last(
   high: Size,
   edit candidates: List<Size>,
 ) {
-  claim @grew_from(old self)
+  proved require prefix.size + 1 == @strength
+  claim @grew_from(old self) and @has_settled_all(prefix, low, high)
 
   var holders = candidates.filter(at => @rows[at].has_all(prefix)), is_covered = List<Bool>()
   for parameter in low..high {
-    invariant @grew_from(old self)
+    invariant @grew_from(old self) and @has_settled_all(prefix, low, parameter)
+    invariant every at in holders { at < @rows.size and @rows[at].holds(prefix) }
 
     @mark_values(holders, parameter, edit is_covered)
     if not is_covered.has(false) { continue }
@@ -186,7 +211,17 @@ fn Grower.settle_last(
 
     row_count = @rows.size
     for value in 0..@solver.problem.sizes[parameter] {
-      invariant @grew_from(old self)
+      invariant @grew_from(old self) and @has_settled_all(prefix, low, parameter)
+      invariant @has_settled_values(prefix, parameter, value)
+      invariant every each: Size {
+        if each < is_covered.size and is_covered[each] {
+          any at in holders {
+            at < @rows.size
+              and @rows[at].holds(prefix)
+              and @rows[at].holds_pick(Pick { parameter, value: each })
+          }
+        }
+      }
 
       if not is_covered[value] { @settle(prefix + [Pick { parameter, value }], open) }
     }
@@ -199,6 +234,16 @@ fn Grower.settle_last(
 // Sets a flag for each of the parameter's values, which says whether one of these rows has it
 // fixed.
 fn Grower.mark_values(self, holders: [Size], parameter: Size, edit is_covered: List<Bool>) {
+  claim parameter < @solver.problem.sizes.size
+    and is_covered.size == @solver.problem.sizes[parameter]
+  claim every value, flag in is_covered {
+    if flag {
+      any at in holders {
+        at < @rows.size and @rows[at].holds_pick(Pick { parameter, value })
+      }
+    }
+  }
+
   is_covered.clear()
   is_covered.grow_by(@solver.problem.sizes[parameter], false)
   for at in holders {
@@ -210,7 +255,7 @@ fn Grower.mark_values(self, holders: [Size], parameter: Size, edit is_covered: L
 // Puts the group in the first candidate that can take it, or in a new row, or records that it's
 // impossible.
 fn Grower.settle(edit self, group: [Pick], candidates: [Size]) {
-  claim @grew_from(old self)
+  claim @grew_from(old self) and @has_settled(group)
 
   new_row = @row_for(group) catch _ { return @impossible.push(group) }
   for at in candidates {
@@ -257,4 +302,54 @@ spec fn Grower.grew_from(self, earlier: Grower) -> Bool {
 // The first rows hold these picks, in order.
 spec fn Grower.holds_first(self, required: [List<Pick>]) -> Bool {
   required.size <= @rows.size and every at, picks in required { @rows[at].holds(picks) }
+}
+
+pub spec fn is_group(sizes: [Size], strength: Int, picks: [Pick]) -> Bool {
+  picks.size == strength and descends(picks) and every pick in picks {
+    pick.parameter < sizes.size and pick.value < sizes[pick.parameter]
+  }
+}
+
+pub spec fn descends(picks: [Pick]) -> Bool {
+  every at in 1..picks.size { picks[at].parameter < picks[at - 1].parameter }
+}
+
+spec fn Grower.has_settled(self, group: [Pick]) -> Bool {
+  @impossible.has(group) or any row in @rows { row.holds(group) }
+}
+
+// The picks are a group that begins with the prefix, and is longer.
+spec fn Grower.continues(self, prefix: [Pick], picks: [Pick]) -> Bool {
+  is_group(@solver.problem.sizes, @strength, picks)
+    and prefix.size < picks.size
+    and prefix.is_prefix_of(picks)
+}
+
+// Every group is settled that goes on from the prefix with a parameter in low..high.
+spec fn Grower.has_settled_all(self, prefix: [Pick], low: Int, high: Int) -> Bool {
+  every group: List<Pick> {
+    if @continues(prefix, group) and low <= group[prefix.size].parameter < high {
+      @has_settled(group)
+    }
+  }
+}
+
+// Every group is settled that goes on from the prefix with one of the parameter's first few values.
+spec fn Grower.has_settled_values(self, prefix: [Pick], parameter: Int, count: Int) -> Bool {
+  every group: List<Pick> {
+    if @continues(prefix, group)
+        and group[prefix.size].parameter == parameter
+        and group[prefix.size].value < count {
+      @has_settled(group)
+    }
+  }
+}
+
+// A pick's parameter has to be high enough for the picks after it to have lower ones.
+proof fn leaves_room(picks: [Pick], at: Int) {
+  require descends(picks), 0 <= at < picks.size
+  claim picks[at].parameter >= picks.size - 1 - at
+  decreases picks.size - at
+
+  if at + 1 < picks.size { leaves_room(picks, at + 1) }
 }

@@ -5,7 +5,7 @@
 // with that parameter: each gets a row, or is found impossible.
 
 import ./draft { Draft }
-import ./problem { Pick, Problem, shows }
+import ./problem { Pick, Problem, same_picks, shows }
 import ./solver { Solver }
 import ./tally { Numbering, Tally }
 
@@ -52,8 +52,8 @@ pub fn grow(problem: Problem, strength: Size) -> Solution fails Refusal {
 
   claim if succeeds {
     every group: List<Pick> {
-      if is_group(problem.sizes, strength, group) {
-        result.impossible.has(group) or any row in result.rows { shows(row, group) }
+      if is_falling_group(problem.sizes, strength, group) {
+        result.impossible.has(group) or result.covers(group)
       }
     }
   }
@@ -89,7 +89,7 @@ pub fn grow(problem: Problem, strength: Size) -> Solution fails Refusal {
   }
 
   prove every group: List<Pick> {
-    if is_group(problem.sizes, strength, group) { grower.has_settled(group) }
+    if is_falling_group(problem.sizes, strength, group) { grower.has_settled(group) }
   } by {
     leaves_room(group, 0)
   }
@@ -290,6 +290,14 @@ fn Grower.row_for(edit self, picks: [Pick]) -> Draft fails Conflict {
 
 // The claims are written in these terms, which are never compiled.
 
+pub spec fn Solution.covers(self, group: [Pick]) -> Bool {
+  any row in @rows { shows(row, group) }
+}
+
+pub spec fn Solution.reports(self, group: [Pick]) -> Bool {
+  any reported in @impossible { same_picks(reported, group) }
+}
+
 // The task is the same, and nothing that was fixed or reported has been lost.
 spec fn Grower.grew_from(self, earlier: Grower) -> Bool {
   @solver.problem == earlier.solver.problem
@@ -304,13 +312,13 @@ spec fn Grower.holds_first(self, required: [List<Pick>]) -> Bool {
   required.size <= @rows.size and every at, picks in required { @rows[at].holds(picks) }
 }
 
-pub spec fn is_group(sizes: [Size], strength: Int, picks: [Pick]) -> Bool {
+pub spec fn is_falling_group(sizes: [Size], strength: Int, picks: [Pick]) -> Bool {
   picks.size == strength and descends(picks) and every pick in picks {
     pick.parameter < sizes.size and pick.value < sizes[pick.parameter]
   }
 }
 
-pub spec fn descends(picks: [Pick]) -> Bool {
+spec fn descends(picks: [Pick]) -> Bool {
   every at in 1..picks.size { picks[at].parameter < picks[at - 1].parameter }
 }
 
@@ -320,7 +328,7 @@ spec fn Grower.has_settled(self, group: [Pick]) -> Bool {
 
 // The picks are a group that begins with the prefix, and is longer.
 spec fn Grower.continues(self, prefix: [Pick], picks: [Pick]) -> Bool {
-  is_group(@solver.problem.sizes, @strength, picks)
+  is_falling_group(@solver.problem.sizes, @strength, picks)
     and prefix.size < picks.size
     and prefix.is_prefix_of(picks)
 }

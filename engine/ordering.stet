@@ -1,34 +1,130 @@
 // Gives the grower the parameters with the most values first, which makes smaller tables, and puts
 // its answer back in the problem's own order.
 
-import ./grower { Refusal, Solution }
-import ./problem { Pick, Problem }
+part ordering_proof
+
+import ./grower { Refusal, Solution, is_falling_group }
+import ./problem { Pick, Problem, is_group, is_row, same_picks, shows }
 
 // Each impossible group is listed from its lowest parameter up, and the groups are sorted.
 pub fn solve(problem: Problem, strength: Size) -> Solution fails Refusal {
   require 1 <= strength <= problem.sizes.size
-
-  // order has the parameter for each turn, and turns has the turn for each parameter.
-  order = problem.sizes.sorted_indexes((a, b) => a > b).map(parameter => Size(parameter))
-  var turns = List.filled(order.size, Size(0))
-  for turn, parameter in order { turns[parameter] = turn }
-
-  reordered = Problem {
-    sizes: order.map(parameter => problem.sizes[parameter]),
-    exclusions: problem.exclusions.map(picks => renumbered(picks, turns)),
-    required: problem.required.map(picks => renumbered(picks, turns)),
+  claim terminates
+  claim if succeeds {
+    every row in result.rows { problem.allows(row) }
   }
 
+  claim if succeeds {
+    every group in result.impossible { problem.rules_out(group) }
+  }
+
+  // No interaction that a legal row could have goes untried, and no other goes unreported.
+  claim if succeeds {
+    every group: List<Pick> {
+      if is_group(problem.sizes, strength, group) {
+        if problem.rules_out(group) { result.reports(group) } else { result.covers(group) }
+      }
+    }
+  }
+
+  claim if succeeds {
+    problem.required.size <= result.rows.size
+      and every at, picks in problem.required { shows(result.rows[at], picks) }
+  }
+
+  claim if fails Refusal.illegal_row(at, blamed) {
+    at < problem.required.size
+      and problem.rules_out(blamed)
+      and every pick in blamed { problem.required[at].has(pick) }
+  }
+
+  order = Order.largest_first(problem.sizes)
+  reordered = order.reordered(problem)
   solution = grower.grow(reordered, strength) catch :illegal_row(at, blamed) {
-    fail Refusal.illegal_row(at, renumbered(blamed, order).sorted())
+    picks = order.restored_picks(blamed)
+    proof still_ruled_out(order, problem, reordered, blamed, picks)
+    fail Refusal.illegal_row(at, picks)
   }
 
-  Solution {
-    rows: solution.rows.map(row => turns.map(turn => row[turn])),
-    impossible: solution.impossible.map(group => renumbered(group, order).sorted()).sorted(),
+  restored = order.restored(solution)
+  prove every at, row in restored.rows { problem.allows(row) } by {
+    allows_alike(order, problem, reordered, row, solution.rows[at])
+  }
+
+  prove every at, picks in problem.required { shows(restored.rows[at], picks) } by {
+    shows_alike(order, restored.rows[at], solution.rows[at], picks, reordered.required[at])
+  }
+
+  prove every group in restored.impossible { problem.rules_out(group) } by {
+    if solution.impossible.first_where(each => order.same_group(group, each)) is some(each) {
+      still_ruled_out(order, problem, reordered, each, group)
+    }
+  }
+
+  prove every group: List<Pick> {
+    if is_group(problem.sizes, strength, group) {
+      restored.covers(group) or restored.reports(group)
+    }
+  } by {
+    still_accounted_for(order, problem, reordered, strength, solution, restored, group)
+  }
+
+  restored
+}
+
+// The parameter for each of the grower's turns, and the turn for each parameter.
+type Order { parameters: List<Size>, turns: List<Size> }
+  claim @parameters.size == @turns.size
+  claim every turn, parameter in @parameters {
+    parameter < @turns.size and @turns[parameter] == turn
+  }
+  claim every parameter, turn in @turns {
+    turn < @parameters.size and @parameters[turn] == parameter
+  }
+
+fn Order.largest_first(sizes: [Size]) -> Order {
+  claim result.turns.size == sizes.size
+
+  parameters = sizes.sorted_indexes((a, b) => a > b).map(parameter => Size(parameter))
+  var turns = List.filled(sizes.size, Size(0))
+  for turn, parameter in parameters {
+    invariant turns.size == sizes.size and every done in 0..turn { turns[parameters[done]] == done }
+
+    turns[parameter] = turn
+  }
+
+  Order { parameters, turns }
+}
+
+fn Order.reordered(self, problem: Problem) -> Problem {
+  proved require problem.sizes.size == @turns.size
+  claim @same_problem(problem, result)
+
+  Problem {
+    sizes: @parameters.map(parameter => problem.sizes[parameter]),
+    exclusions: problem.exclusions.map(picks => @reordered_picks(picks)),
+    required: problem.required.map(picks => @reordered_picks(picks)),
   }
 }
 
-fn renumbered(picks: [Pick], numbers: [Size]) -> List<Pick> {
-  picks.map(pick => Pick { parameter: numbers[pick.parameter], value: pick.value })
+fn Order.reordered_picks(self, picks: [Pick]) -> List<Pick> {
+  claim @same_group(picks, result)
+
+  picks.map(pick => Pick { parameter: @turns[pick.parameter], value: pick.value })
+}
+
+fn Order.restored(self, solution: Solution) -> Solution {
+  proved require every row in solution.rows { row.size == @turns.size }
+  claim @same_solution(result, solution)
+
+  Solution {
+    rows: solution.rows.map(row => @turns.map(turn => row[turn])),
+    impossible: solution.impossible.map(group => @restored_picks(group)).sorted(),
+  }
+}
+
+fn Order.restored_picks(self, picks: [Pick]) -> List<Pick> {
+  claim @same_group(result, picks)
+
+  picks.map(pick => Pick { parameter: @parameters[pick.parameter], value: pick.value }).sorted()
 }

@@ -41,3 +41,14 @@ pub spec fn Problem.allows(self, row: [Size]) -> Bool {
 pub spec fn Problem.rules_out(self, picks: [Pick]) -> Bool {
   every row: List<Size> { not (@allows(row) and shows(row, picks)) }
 }
+
+// The picks, in any order, give values to `strength` different parameters.
+pub spec fn is_group(sizes: [Size], strength: Int, picks: [Pick]) -> Bool {
+  picks.size == strength and picks.all_distinct(pick => pick.parameter) and every pick in picks {
+    pick.parameter < sizes.size and pick.value < sizes[pick.parameter]
+  }
+}
+
+pub spec fn same_picks(a: [Pick], b: [Pick]) -> Bool {
+  (every pick in a { b.has(pick) }) and every pick in b { a.has(pick) }
+}

@@ -1,0 +1,127 @@
+// Shows that renumbering the parameters changes nothing that the grower promises.
+
+part of ordering
+
+// In each of these, the first argument is in the problem's order, and the second in the grower's.
+
+spec fn Order.same_pick(self, pick: Pick, moved: Pick) -> Bool {
+  pick.parameter < @turns.size
+    and moved.parameter == @turns[pick.parameter]
+    and moved.value == pick.value
+}
+
+spec fn Order.same_group(self, picks: [Pick], moved: [Pick]) -> Bool {
+  (every pick in picks {
+    any other in moved { @same_pick(pick, other) }
+  })
+    and every other in moved {
+      any pick in picks { @same_pick(pick, other) }
+    }
+}
+
+spec fn Order.same_groups(self, groups: [List<Pick>], moved: [List<Pick>]) -> Bool {
+  groups.size == moved.size and every at, picks in groups { @same_group(picks, moved[at]) }
+}
+
+spec fn Order.same_row(self, row: [Size], moved: [Size]) -> Bool {
+  row.size == @turns.size
+    and moved.size == @turns.size
+    and every parameter, turn in @turns { row[parameter] == moved[turn] }
+}
+
+spec fn Order.same_problem(self, problem: Problem, moved: Problem) -> Bool {
+  @same_row(problem.sizes, moved.sizes)
+    and @same_groups(problem.exclusions, moved.exclusions)
+    and @same_groups(problem.required, moved.required)
+}
+
+spec fn Order.same_solution(self, solution: Solution, moved: Solution) -> Bool {
+  solution.rows.size == moved.rows.size
+    and (every at, row in solution.rows { @same_row(row, moved.rows[at]) })
+    and (every group in solution.impossible {
+      any other in moved.impossible { @same_group(group, other) }
+    })
+    and every other in moved.impossible {
+      any group in solution.impossible { @same_group(group, other) }
+    }
+}
+
+proof fn shows_alike(order: Order, row: [Size], moved_row: [Size], picks: [Pick], moved: [Pick]) {
+  require order.same_row(row, moved_row), order.same_group(picks, moved)
+  claim shows(row, picks) == shows(moved_row, moved)
+}
+
+proof fn allows_alike(
+  order: Order,
+  problem: Problem,
+  moved: Problem,
+  row: [Size],
+  moved_row: [Size],
+) {
+  require order.same_problem(problem, moved), order.same_row(row, moved_row)
+  claim problem.allows(row) == moved.allows(moved_row)
+
+  prove every turn, parameter in order.parameters {
+    row[parameter] == moved_row[turn] and problem.sizes[parameter] == moved.sizes[turn]
+  }
+
+  prove is_row(problem.sizes, row) == is_row(moved.sizes, moved_row)
+  prove every at, picks in problem.exclusions {
+    shows(row, picks) == shows(moved_row, moved.exclusions[at])
+  } by {
+    shows_alike(order, row, moved_row, picks, moved.exclusions[at])
+  }
+}
+
+proof fn still_ruled_out(
+  order: Order,
+  problem: Problem,
+  moved: Problem,
+  moved_picks: [Pick],
+  picks: [Pick],
+) {
+  require order.same_problem(problem, moved), order.same_group(picks, moved_picks)
+  require moved.rules_out(moved_picks)
+  claim problem.rules_out(picks)
+
+  prove every row: List<Size> {
+    if problem.allows(row) { not shows(row, picks) }
+  } by {
+    moved_row = order.parameters.map(parameter => row[parameter])
+    allows_alike(order, problem, moved, row, moved_row)
+    shows_alike(order, row, moved_row, picks, moved_picks)
+  }
+}
+
+proof fn still_accounted_for(
+  order: Order,
+  problem: Problem,
+  moved: Problem,
+  strength: Int,
+  solution: Solution,
+  restored: Solution,
+  group: List<Pick>,
+) {
+  require order.same_problem(problem, moved), order.same_solution(restored, solution)
+  require is_group(problem.sizes, strength, group)
+  require every each: List<Pick> {
+    if is_falling_group(moved.sizes, strength, each) {
+      solution.impossible.has(each) or solution.covers(each)
+    }
+  }
+
+  claim restored.covers(group) or restored.reports(group)
+
+  unsorted = group.map(pick => Pick { parameter: order.turns[pick.parameter], value: pick.value })
+  prove unsorted.all_distinct(pick => pick.parameter)
+  falling = unsorted.sorted_by(pick => -pick.parameter)
+  prove falling.all_distinct(pick => pick.parameter)
+  prove order.same_group(group, falling)
+  prove is_falling_group(moved.sizes, strength, falling)
+  if solution.rows.find_where(row => shows(row, falling)) is some(at) {
+    shows_alike(order, restored.rows[at], solution.rows[at], group, falling)
+  } else if restored.impossible.first_where(each => order.same_group(each, falling))
+      is some(reported) {
+    prove same_picks(reported, group)
+  }
+}

@@ -31,14 +31,10 @@ pub fn Bans.add(edit self, picks: [Pick]) {
   claim @mentions.size == old @mentions.size
   claim every parameter, lists in @mentions { lists.size == (old @mentions)[parameter].size }
 
-  for done, pick in picks {
-    invariant @mentions.size == old @mentions.size
-    invariant every parameter, lists in @mentions { lists.size == (old @mentions)[parameter].size }
+  for pick in picks {
     invariant every at, ban in @all {
       every each in ban { is_mentioned(@mentions, each, at) }
     }
-
-    invariant every each in picks[..done] { is_mentioned(@mentions, each, @all.size) }
 
     @mentions[pick.parameter][pick.value].push(@all.size)
   }

@@ -71,7 +71,6 @@ pub fn grow(problem: Problem, strength: Size) -> Solution fails Refusal {
   blank = solver.blank_draft()
   var grower = Grower { blank, solver, strength }
   for at, picks in problem.required {
-    invariant grower.solver.problem == problem and grower.strength == strength
     invariant grower.rows.size == at and grower.holds_first(problem.required[..at])
 
     row = grower.row_for(picks) catch conflict { fail Refusal.illegal_row(at, conflict.picks) }
@@ -79,7 +78,6 @@ pub fn grow(problem: Problem, strength: Size) -> Solution fails Refusal {
   }
 
   for parameter in strength - 1..problem.sizes.size {
-    invariant grower.solver.problem == problem and grower.strength == strength
     invariant grower.holds_first(problem.required)
     invariant grower.has_settled_all([], strength - 1, parameter)
 
@@ -113,15 +111,12 @@ fn Grower.extend_rows(edit self, numbering: Numbering, parameter: Size) {
   }
 
   for at in 0..@rows.size {
-    invariant @grew_from(old self)
-
     if @rows[at].is_fixed[parameter] { continue }
     stems = tally.open_stems(@rows[at])
     var gains = tally.gains(stems)
 
     // A tie goes to the value that's been used least, which keeps the column balanced.
     while gains.find_max_by(gain => gain) is some(first) and gains[first] > 0 {
-      invariant @grew_from(old self)
       decreases gains.count(gain => gain > 0)
 
       var value = first
@@ -161,8 +156,6 @@ fn Grower.settle_all(
   // A lower parameter than this would leave too few to finish the group.
   next_low = @strength - prefix.size - 2
   for parameter in low..high {
-    invariant @grew_from(old self) and @has_settled_all(prefix, low, parameter)
-
     row_count = @rows.size
     for value in 0..@solver.problem.sizes[parameter] {
       invariant @grew_from(old self) and @has_settled_all(prefix, low, parameter)
@@ -177,7 +170,6 @@ fn Grower.settle_all(
         if @continues(prefix, group) and group[prefix.size] == pick { @has_settled(group) }
       } by {
         leaves_room(group, prefix.size + 1)
-        prove (prefix + [pick]).is_prefix_of(group)
       }
     }
 
@@ -259,8 +251,6 @@ fn Grower.settle(edit self, group: [Pick], candidates: [Size]) {
 
   new_row = @row_for(group) catch _ { return @impossible.push(group) }
   for at in candidates {
-    invariant @grew_from(old self)
-
     if group.all(pick => @rows[at].has_room_for(pick)) and @try_to_place(at, group) { return }
   }
 

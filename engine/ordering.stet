@@ -4,7 +4,7 @@
 part ordering_proof
 
 import ./grower { Refusal, Solution, is_falling_group }
-import ./problem { Pick, Problem, is_group, is_row, same_picks, shows }
+import ./problem { Pick, Problem, is_group, same_picks, shows }
 
 // Each impossible group is listed from its lowest parameter up, and the groups are sorted.
 pub fn solve(problem: Problem, strength: Size) -> Solution fails Refusal {
@@ -47,19 +47,6 @@ pub fn solve(problem: Problem, strength: Size) -> Solution fails Refusal {
   }
 
   restored = order.restored(solution)
-  prove every at, row in restored.rows { problem.allows(row) } by {
-    allows_alike(order, problem, reordered, row, solution.rows[at])
-  }
-
-  prove every at, picks in problem.required { shows(restored.rows[at], picks) } by {
-    shows_alike(order, restored.rows[at], solution.rows[at], picks, reordered.required[at])
-  }
-
-  prove every group in restored.impossible { problem.rules_out(group) } by {
-    if solution.impossible.first_where(each => order.same_group(group, each)) is some(each) {
-      still_ruled_out(order, problem, reordered, each, group)
-    }
-  }
 
   prove every group: List<Pick> {
     if is_group(problem.sizes, strength, group) {
@@ -87,11 +74,7 @@ fn Order.largest_first(sizes: [Size]) -> Order {
 
   parameters = sizes.sorted_indexes((a, b) => a > b).map(parameter => Size(parameter))
   var turns = List.filled(sizes.size, Size(0))
-  for turn, parameter in parameters {
-    invariant turns.size == sizes.size and every done in 0..turn { turns[parameters[done]] == done }
-
-    turns[parameter] = turn
-  }
+  for turn, parameter in parameters { turns[parameter] = turn }
 
   Order { parameters, turns }
 }

@@ -60,17 +60,6 @@ proof fn allows_alike(
 ) {
   require order.same_problem(problem, moved), order.same_row(row, moved_row)
   claim problem.allows(row) == moved.allows(moved_row)
-
-  prove every turn, parameter in order.parameters {
-    row[parameter] == moved_row[turn] and problem.sizes[parameter] == moved.sizes[turn]
-  }
-
-  prove is_row(problem.sizes, row) == is_row(moved.sizes, moved_row)
-  prove every at, picks in problem.exclusions {
-    shows(row, picks) == shows(moved_row, moved.exclusions[at])
-  } by {
-    shows_alike(order, row, moved_row, picks, moved.exclusions[at])
-  }
 }
 
 proof fn still_ruled_out(
@@ -113,15 +102,17 @@ proof fn still_accounted_for(
   claim restored.covers(group) or restored.reports(group)
 
   unsorted = group.map(pick => Pick { parameter: order.turns[pick.parameter], value: pick.value })
-  prove unsorted.all_distinct(pick => pick.parameter)
   falling = unsorted.sorted_by(pick => -pick.parameter)
   prove falling.all_distinct(pick => pick.parameter)
   prove order.same_group(group, falling)
   prove is_falling_group(moved.sizes, strength, falling)
+
+  // The grower settled that listing of the group, so either a row has it or it's reported.
   if solution.rows.find_where(row => shows(row, falling)) is some(at) {
+    // The restored row at the same position has the group.
     shows_alike(order, restored.rows[at], solution.rows[at], group, falling)
-  } else if restored.impossible.first_where(each => order.same_group(each, falling))
-      is some(reported) {
-    prove same_picks(reported, group)
+  } else {
+    report = restored.impossible.first_where(each => order.same_group(each, falling))
+    if report is some(reported) { prove same_picks(reported, group) }
   }
 }

@@ -23,11 +23,7 @@ pub fn Solver.new(take problem: Problem) -> Solver {
   claim result.problem == old problem
 
   var bans = Bans(problem.sizes)
-  for at, exclusion in problem.exclusions {
-    invariant bans.fits(problem.sizes) and bans.all == problem.exclusions[..at]
-
-    bans.add(exclusion)
-  }
+  for exclusion in problem.exclusions { bans.add(exclusion) }
 
   Solver { problem, bans }
 }
@@ -64,7 +60,6 @@ pub fn Solver.fix(edit self, edit draft: Draft, picks: [Pick]) -> Outcome {
 
   var trial = copy draft, suspects = List<Size>()
   for done, pick in picks {
-    invariant is_row(@problem.sizes, trial.values) and trial.is_fixed.size == trial.values.size
     invariant trial.keeps(draft) and trial.holds(picks[..done])
     invariant every each: Pick {
       if trial.holds_pick(each) { picks.has(each) or draft.holds_pick(each) }

@@ -59,6 +59,7 @@ test "a random model's table follows every rule" (seed: u32) {
   expect first_illegal is none
   for at, choices in required { expect has_all(rows[at], choices) }
   expect Set.of(legal).has_all(Set.of(rows))
+  for at in required.size..rows.size { expect not rows[..at].has(rows[at]) }
 
   feasible = groups_of(legal, strength)
   impossible = groups_of(every_row(columns), strength).difference(feasible)

@@ -99,6 +99,7 @@ pub fn grow(problem: Problem, strength: Size) -> Solution fails Refusal {
 // add any, it stays free for a group that needs it later.
 fn Grower.extend_rows(edit self, numbering: Numbering, parameter: Size) {
   claim @grew_from(old self)
+  claim terminates
 
   var tally = Tally(numbering, parameter), uses = List.filled(@solver.problem.sizes[parameter], 0)
 

@@ -1,5 +1,6 @@
 import random
-import ./brute_force { contains, groups_of, legal_rows, random_problem }
+import ./brute_force { contains, groups_of, legal_rows, random_picks, random_problem }
+import ./plain_grower { needed_cells }
 
 test "the answer is in the problem's own numbering" (seed: u32) {
   var rng = random.new(seed)
@@ -19,6 +20,41 @@ test "the answer is in the problem's own numbering" (seed: u32) {
   every_group = groups_of(legal_rows(Problem { ..problem, exclusions: [] }), strength)
   impossible = every_group.difference(feasible).map(group => group.reversed())
   expect solution.impossible == impossible.sorted()
+}
+
+// The seeds are fixed, so that even a quick run has enough ties to show a change in the rules.
+test "each cell gets the value that the rules for turns, ties and unneeded cells give it" {
+  expect_plain_growth(each(0..600))
+}
+
+test "a group isn't placed again if a row got it while an earlier group was placed" {
+  // This is the first seed for which placing it again would change the table.
+  expect_plain_growth(7764)
+}
+
+fn expect_plain_growth(seed: Int) {
+  var rng = random.new(seed)
+  var problem = random_problem(edit rng)
+  strength = Size(1 + rng.below(min(problem.sizes.size, 3)))
+  legal = legal_rows(problem)
+  for _ in 0..rng.below(5) {
+    picks = random_picks(edit rng, problem.sizes, Size(rng.below(7)))
+    if legal.any(row => contains(row, picks)) { problem.required.push(picks) }
+  }
+
+  rows = solve(problem, strength).rows
+  needed = needed_cells(problem, strength)
+  expect rows.size == needed.size
+  for at, row in rows {
+    expect contains(row, needed[at])
+    for parameter, value in row {
+      if not names([needed[at]] + problem.exclusions, parameter) { expect value == 0 }
+    }
+  }
+}
+
+fn names(lists: [List<Pick>], parameter: Size) -> Bool {
+  lists.any(picks => picks.any(pick => pick.parameter == parameter))
 }
 
 test "large parameters that are declared last still give the smallest table" {

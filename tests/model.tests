@@ -80,6 +80,39 @@ test "a row that's required twice is kept twice" {
   expect rows.size == 5 and rows[..2] == ["s0=1, s1=0", "s0=1, s1=0"]
 }
 
+test "a tie goes to the value that's been used least, even by a later required row" {
+  var model = Model.new()
+  _ = model.add_parameter("a", [0, 1, 2])
+  _ = model.add_parameter("b", ["x", "y", "z"])
+  model.require_row([Choice("a", "0")])
+  model.require_row([Choice("a", "1"), Choice("b", "x")])
+  model.require_row([Choice("a", "2")])
+
+  // Any b would add one pair to the first row. The second has used x, and y comes before z.
+  expect texts(model.generate().rows[..3]) == ["a=0, b=y", "a=1, b=x", "a=2, b=z"]
+}
+
+test "parameters take their turns by size, and then in the order that they were added" {
+  expect texts(switches(2).generate().rows)
+    == ["s0=0, s1=0", "s0=1, s1=0", "s0=0, s1=1", "s0=1, s1=1"]
+
+  var model = switches(1)
+  _ = model.add_parameter("large", [0, 1, 2])
+  expect texts(model.generate().rows[..3]) == ["s0=0, large=0", "s0=0, large=1", "s0=0, large=2"]
+}
+
+test "a cell that no group needs gets the first value, unless that's excluded" {
+  var model = Model.new()
+  _ = model.add_parameter("n", [1, 2, 3, 4])
+  size = model.add_parameter("size", ["small", "large"])
+  expect model.generate(1).rows.map(row => size.value_in(row))
+    == ["small", "large", "small", "small"]
+
+  model.exclude([Choice("n", "3"), size.set_to("small")])
+  expect model.generate(1).rows.map(row => size.value_in(row))
+    == ["small", "large", "large", "small"]
+}
+
 test "an illegal required row is refused, even if the exclusions come later" {
   var model = switches(4)
   model.require_row([Choice("s0", "0")])

@@ -4,6 +4,7 @@
 // parameter's turn first gives it a value in the rows so far. It then settles the groups that begin
 // with that parameter: each gets a row, or is found impossible.
 
+import ./counting { has_too_many_groups }
 import ./draft { Draft }
 import ./problem { Pick, Problem, same_picks, shows }
 import ./solver { Solver }
@@ -37,6 +38,7 @@ type Grower {
 pub fn grow(problem: Problem, strength: Size) -> Solution fails Refusal {
   require 1 <= strength <= problem.sizes.size
   claim terminates
+  claim (fails Refusal.too_many_groups) == has_too_many_groups(problem.sizes, strength)
   claim if succeeds {
     every row in result.rows { problem.allows(row) }
   }

@@ -3,6 +3,7 @@
 
 part ordering_proof
 
+import ./counting { has_too_many_groups, order_is_ignored }
 import ./grower { Refusal, Solution, is_falling_group }
 import ./problem { Pick, Problem, is_group, same_picks, shows }
 
@@ -10,6 +11,7 @@ import ./problem { Pick, Problem, is_group, same_picks, shows }
 pub fn solve(problem: Problem, strength: Size) -> Solution fails Refusal {
   require 1 <= strength <= problem.sizes.size
   claim terminates
+  claim (fails Refusal.too_many_groups) == has_too_many_groups(problem.sizes, strength)
   claim if succeeds {
     every row in result.rows { problem.allows(row) }
   }
@@ -40,6 +42,7 @@ pub fn solve(problem: Problem, strength: Size) -> Solution fails Refusal {
 
   order = Order.largest_first(problem.sizes)
   reordered = order.reordered(problem)
+  proof order_is_ignored(reordered.sizes, problem.sizes, strength)
   solution = grower.grow(reordered, strength) catch :illegal_row(at, blamed) {
     picks = order.restored_picks(blamed)
     proof still_ruled_out(order, problem, reordered, blamed, picks)
@@ -82,6 +85,9 @@ fn Order.largest_first(sizes: [Size]) -> Order {
 fn Order.reordered(self, problem: Problem) -> Problem {
   proved require problem.sizes.size == @turns.size
   claim @same_problem(problem, result)
+  claim is_permutation(result.sizes, problem.sizes) by {
+    same_sizes(self, problem.sizes, result.sizes)
+  }
 
   Problem {
     sizes: @parameters.map(parameter => problem.sizes[parameter]),

@@ -46,6 +46,31 @@ spec fn Order.same_solution(self, solution: Solution, moved: Solution) -> Bool {
     }
 }
 
+proof fn same_sizes(order: Order, sizes: [Size], moved: [Size]) {
+  require order.same_row(sizes, moved)
+  claim is_permutation(moved, sizes)
+
+  from = range_list(0, sizes.size)
+  to = from.map(turn => Int(order.parameters.get(turn) else 0))
+  prove every parameter, turn in order.turns {
+    to[turn] == parameter and from[parameter] == parameter
+  }
+
+  prove every parameter in to + from { to.count_of(parameter) == from.count_of(parameter) } by {
+    counted_once(to, parameter)
+    counted_once(from, parameter)
+  }
+
+  permutation_map(to, from, parameter => sizes.get(parameter) else 0)
+  prove to.map(parameter => sizes.get(parameter) else 0) == moved
+  prove from.map(parameter => sizes.get(parameter) else 0) == sizes
+}
+
+proof fn counted_once(numbers: [Int], number: Int) {
+  require numbers.all_distinct(each => each)
+  claim numbers.count_of(number) == if numbers.has(number) { 1 } else { 0 }
+}
+
 proof fn shows_alike(order: Order, row: [Size], moved_row: [Size], picks: [Pick], moved: [Pick]) {
   require order.same_row(row, moved_row), order.same_group(picks, moved)
   claim shows(row, picks) == shows(moved_row, moved)

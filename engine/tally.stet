@@ -3,6 +3,7 @@
 // Each such group is a value of the new parameter and a stem, which is the group's other picks. The
 // tally only guides the choice of values, so a mistake here would cost rows, but not coverage.
 
+import ./counting { group_count, has_too_many_groups, parts_are_fewer }
 import ./draft { Draft }
 
 // counts[k][p] is the number of ways to make k picks for different parameters below p. That numbers
@@ -20,14 +21,26 @@ pub type Tally {
 
 // Returns none if there are too many groups to number.
 pub fn Numbering.new(sizes: [Size], strength: Size) -> Numbering? {
-  require strength <= sizes.size
+  require strength <= sizes.size, every size in sizes { size > 0 }
+  claim (result is none) == has_too_many_groups(sizes, strength)
 
   var counts: List<List<Size>> = [List.filled(sizes.size + 1, Size(1))]
-  for picks in 1..=strength {
+  for picks in 1..strength + 1 {
+    invariant counts.size == picks and counts[picks - 1].size > sizes.size - (strength - picks + 1)
+    invariant every end, count in counts[picks - 1] {
+      end <= sizes.size and count == group_count(sizes[..end], picks - 1)
+    }
+
     // It stops where too few parameters would be left to finish a group, since the counts beyond
     // that can overflow even if the number of groups is small.
     var row: List<Size> = [0]
     for parameter in 0..sizes.size - (strength - picks) {
+      invariant row.size == parameter + 1
+      invariant every end, count in row { count == group_count(sizes[..end], picks) }
+
+      proof parts_are_fewer(sizes, strength, parameter + 1, picks)
+      prove group_count(sizes[..parameter + 1], picks)
+        == row[parameter] + sizes[parameter] * counts[picks - 1][parameter]
       with_parameter = try sizes[parameter].checked_mul(counts[picks - 1][parameter])
       row.push(try Size.of(try with_parameter.checked_add(row[parameter])))
     }

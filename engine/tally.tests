@@ -1,6 +1,6 @@
 import random
-import ./brute_force { groups_in }
-import ./problem { Pick }
+import ./brute_force { groups_in, groups_of, legal_rows, random_problem }
+import ./problem { Pick, Problem }
 
 test "a value's gain is the number of groups that it would add" (seed: u32) {
   var rng = random.new(seed)
@@ -35,4 +35,22 @@ test "only the number of whole groups has to fit" {
   expect Numbering.new(List.filled(200, Size(1)), 199) is not none
   expect Numbering.new(List.filled(200, Size(1)), 100) is none
   expect Numbering.new(List.filled(2, Size(1 << 40)), 2) is none
+}
+
+test "2^56 groups fit, and one more doesn't" {
+  expect Numbering.new([1 << 55, 1 << 55], 1) is not none
+  expect Numbering.new([1 << 55, 1 << 55, 1], 1) is none
+  expect Numbering.new([1 << 28, 1 << 28], 2) is not none
+  expect Numbering.new([257, 5153, 54_410_972_897], 3) is none  // Their product is 2^56 + 1.
+}
+
+// The claims count groups by a formula, and Numbering is proved to follow it. This checks that the
+// formula is right.
+test "the count of whole groups is the size of a list of them" (seed: u32) {
+  var rng = random.new(seed)
+  sizes = random_problem(edit rng).sizes
+  strength = Size(1 + rng.below(sizes.size))
+  numbering = Numbering.new(sizes, strength) else panic("it's small")
+  expect numbering.counts[strength][sizes.size]
+    == groups_of(legal_rows(Problem { sizes, exclusions: [] }), strength).size
 }

@@ -150,3 +150,22 @@ test "a strength has to be from 1 to the number of parameters" {
   expect Model.new().generate(1) fails :strength_out_of_range(1)
   expect switches(100).generate(50) fails :too_many_groups
 }
+
+// No machine could cover this many groups, so an illegal required row stops generate once it has
+// accepted their number.
+test "2^56 groups aren't too many, and a few more are" {
+  var at_limit = switches(56)
+  at_limit.exclude([Choice("s0", "1")])
+  at_limit.require_row([Choice("s0", "1")])
+  expect at_limit.generate(56) fails :illegal_row(_)
+
+  // The product of these is 2^56 + 2^14.
+  var over_limit = switches(14)
+  for size in [5, 13, 29, 113, 1429, 14_449] {
+    _ = over_limit.add_parameter("p{size}", List.filled_by(Size(size), value => value))
+  }
+
+  over_limit.exclude([Choice("s0", "1")])
+  over_limit.require_row([Choice("s0", "1")])
+  expect over_limit.generate(20) fails :too_many_groups
+}

@@ -61,7 +61,7 @@ pub fn grow(problem: Problem, strength: Size) -> Solution fails Refusal {
   }
 
   claim if fails Refusal.illegal_row(at, blamed) {
-    at < problem.required.size
+    problem.is_first_illegal(at)
       and problem.rules_out(blamed)
       and every pick in blamed { problem.required[at].has(pick) }
   }

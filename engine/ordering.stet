@@ -35,7 +35,7 @@ pub fn solve(problem: Problem, strength: Size) -> Solution fails Refusal {
   }
 
   claim if fails Refusal.illegal_row(at, blamed) {
-    at < problem.required.size
+    problem.is_first_illegal(at)
       and problem.rules_out(blamed)
       and every pick in blamed { problem.required[at].has(pick) }
   }
@@ -45,7 +45,13 @@ pub fn solve(problem: Problem, strength: Size) -> Solution fails Refusal {
   proof order_is_ignored(reordered.sizes, problem.sizes, strength)
   solution = grower.grow(reordered, strength) catch :illegal_row(at, blamed) {
     picks = order.restored_picks(blamed)
-    proof still_ruled_out(order, problem, reordered, blamed, picks)
+    proof ruled_out_alike(order, problem, reordered, picks, blamed)
+    prove every each in 0..=at {
+      problem.rules_out(problem.required[each]) == reordered.rules_out(reordered.required[each])
+    } by {
+      ruled_out_alike(order, problem, reordered, problem.required[each], reordered.required[each])
+    }
+
     fail Refusal.illegal_row(at, picks)
   }
 

@@ -87,21 +87,28 @@ proof fn allows_alike(
   claim problem.allows(row) == moved.allows(moved_row)
 }
 
-proof fn still_ruled_out(
+proof fn ruled_out_alike(
   order: Order,
   problem: Problem,
   moved: Problem,
-  moved_picks: [Pick],
   picks: [Pick],
+  moved_picks: [Pick],
 ) {
   require order.same_problem(problem, moved), order.same_group(picks, moved_picks)
-  require moved.rules_out(moved_picks)
-  claim problem.rules_out(picks)
+  claim problem.rules_out(picks) == moved.rules_out(moved_picks)
 
   prove every row: List<Size> {
-    if problem.allows(row) { not shows(row, picks) }
+    if moved.rules_out(moved_picks) and problem.allows(row) { not shows(row, picks) }
   } by {
     moved_row = order.parameters.map(parameter => row[parameter])
+    allows_alike(order, problem, moved, row, moved_row)
+    shows_alike(order, row, moved_row, picks, moved_picks)
+  }
+
+  prove every moved_row: List<Size> {
+    if problem.rules_out(picks) and moved.allows(moved_row) { not shows(moved_row, moved_picks) }
+  } by {
+    row = order.turns.map(turn => moved_row[turn])
     allows_alike(order, problem, moved, row, moved_row)
     shows_alike(order, row, moved_row, picks, moved_picks)
   }

@@ -42,6 +42,13 @@ pub spec fn Problem.rules_out(self, picks: [Pick]) -> Bool {
   every row: List<Size> { not (@allows(row) and shows(row, picks)) }
 }
 
+// The required row at this position is illegal, and none before it is.
+pub spec fn Problem.is_first_illegal(self, position: Int) -> Bool {
+  0 <= position < @required.size
+    and @rules_out(@required[position])
+    and every at in 0..position { not @rules_out(@required[at]) }
+}
+
 // The picks, in any order, give values to `strength` different parameters.
 pub spec fn is_group(sizes: [Size], strength: Int, picks: [Pick]) -> Bool {
   picks.size == strength and picks.all_distinct(pick => pick.parameter) and every pick in picks {

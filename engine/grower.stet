@@ -29,6 +29,8 @@ type Grower {
 }
   claim every row in @rows { row.is_legal(@solver.problem) }
   claim every group in @impossible { @solver.problem.rules_out(group) }
+  claim every group in @impossible { is_falling_group(@solver.problem.sizes, @strength, group) }
+  claim @impossible.all_distinct(group => group)
   claim if @blank is some(blank) {
     blank.is_legal(@solver.problem) and not blank.is_fixed.has(true)
   } else {
@@ -44,7 +46,9 @@ pub fn grow(problem: Problem, strength: Size) -> Solution fails Refusal {
   }
 
   claim if succeeds {
-    every group in result.impossible { problem.rules_out(group) }
+    result.impossible.all_distinct(group => group) and every group in result.impossible {
+      is_falling_group(problem.sizes, strength, group) and problem.rules_out(group)
+    }
   }
 
   claim if succeeds {
@@ -74,6 +78,7 @@ pub fn grow(problem: Problem, strength: Size) -> Solution fails Refusal {
   var grower = Grower { blank, solver, strength }
   for at, picks in problem.required {
     invariant grower.rows.size == at and grower.holds_first(problem.required[..at])
+    invariant grower.impossible.is_empty()
 
     row = grower.row_for(picks) catch conflict { fail Refusal.illegal_row(at, conflict.picks) }
     grower.rows.push(row)
@@ -82,6 +87,7 @@ pub fn grow(problem: Problem, strength: Size) -> Solution fails Refusal {
   for parameter in strength - 1..problem.sizes.size {
     invariant grower.holds_first(problem.required)
     invariant grower.has_settled_all([], strength - 1, parameter)
+    invariant grower.reports_only_before([], parameter, 0)
 
     grower.extend_rows(numbering, parameter)
     var every_row = List.filled_by(grower.rows.size, at => Size(at))
@@ -100,7 +106,7 @@ pub fn grow(problem: Problem, strength: Size) -> Solution fails Refusal {
 // Gives the parameter, in each row, the legal value that adds the most groups. If no value would
 // add any, it stays free for a group that needs it later.
 fn Grower.extend_rows(edit self, numbering: Numbering, parameter: Size) {
-  claim @grew_from(old self)
+  claim @grew_from(old self) and @impossible == old @impossible
   claim terminates
 
   var tally = Tally(numbering, parameter), uses = List.filled(@solver.problem.sizes[parameter], 0)
@@ -150,8 +156,10 @@ fn Grower.settle_all(
   high: Size,
   edit candidates: List<Size>,
 ) {
-  proved require prefix.size < @strength
+  proved require prefix.size < @strength and @can_continue(prefix, high)
+  proved require @reports_only_before(prefix, low, 0)
   claim @grew_from(old self) and @has_settled_all(prefix, low, high)
+  claim @added_only_under(old self, prefix) and @reports_only_before(prefix, max(low, high), 0)
   decreases high
 
   if prefix.size + 1 == @strength { return @settle_last(prefix, low, high, edit candidates) }
@@ -159,10 +167,14 @@ fn Grower.settle_all(
   // A lower parameter than this would leave too few to finish the group.
   next_low = @strength - prefix.size - 2
   for parameter in low..high {
+    invariant @added_only_under(old self, prefix) and @reports_only_before(prefix, parameter, 0)
+
     row_count = @rows.size
     for value in 0..@solver.problem.sizes[parameter] {
       invariant @grew_from(old self) and @has_settled_all(prefix, low, parameter)
       invariant @has_settled_values(prefix, parameter, value)
+      invariant @added_only_under(old self, prefix)
+        and @reports_only_before(prefix, parameter, value)
 
       pick = Pick { parameter, value }
       var narrowed = candidates.filter(at => @rows[at].has_room_for(pick))
@@ -189,12 +201,15 @@ fn Grower.settle_last(
   high: Size,
   edit candidates: List<Size>,
 ) {
-  proved require prefix.size + 1 == @strength
+  proved require prefix.size + 1 == @strength and @can_continue(prefix, high)
+  proved require @reports_only_before(prefix, low, 0)
   claim @grew_from(old self) and @has_settled_all(prefix, low, high)
+  claim @added_only_under(old self, prefix) and @reports_only_before(prefix, max(low, high), 0)
 
   var holders = candidates.filter(at => @rows[at].has_all(prefix)), is_covered = List<Bool>()
   for parameter in low..high {
     invariant @grew_from(old self) and @has_settled_all(prefix, low, parameter)
+    invariant @added_only_under(old self, prefix) and @reports_only_before(prefix, parameter, 0)
     invariant every at in holders { at < @rows.size and @rows[at].holds(prefix) }
 
     @mark_values(holders, parameter, edit is_covered)
@@ -208,6 +223,8 @@ fn Grower.settle_last(
     for value in 0..@solver.problem.sizes[parameter] {
       invariant @grew_from(old self) and @has_settled_all(prefix, low, parameter)
       invariant @has_settled_values(prefix, parameter, value)
+      invariant @added_only_under(old self, prefix)
+        and @reports_only_before(prefix, parameter, value)
       invariant every each: Size {
         if each < is_covered.size and is_covered[each] {
           any at in holders {
@@ -250,7 +267,10 @@ fn Grower.mark_values(self, holders: [Size], parameter: Size, edit is_covered: L
 // Puts the group in the first candidate that can take it, or in a new row, or records that it's
 // impossible.
 fn Grower.settle(edit self, group: [Pick], candidates: [Size]) {
+  proved require is_falling_group(@solver.problem.sizes, @strength, group)
+  proved require not @impossible.has(group)
   claim @grew_from(old self) and @has_settled(group)
+  claim @impossible == old @impossible or @impossible == old @impossible + [group]
 
   new_row = @row_for(group) catch _ { return @impossible.push(group) }
   for at in candidates {
@@ -262,7 +282,7 @@ fn Grower.settle(edit self, group: [Pick], candidates: [Size]) {
 
 // Fixes the picks in a row, unless that would leave no legal way to finish it.
 fn Grower.try_to_place(edit self, at: Size, picks: [Pick]) -> Bool {
-  claim @grew_from(old self)
+  claim @grew_from(old self) and @impossible == old @impossible
   claim if result { at < @rows.size and @rows[at].holds(picks) }
 
   @solver.fix(edit @rows[at], picks) is :solved
@@ -270,7 +290,7 @@ fn Grower.try_to_place(edit self, at: Size, picks: [Pick]) -> Bool {
 
 // Returns a legal row with only the picks fixed.
 fn Grower.row_for(edit self, picks: [Pick]) -> Draft fails Conflict {
-  claim @grew_from(old self) and @rows == old @rows
+  claim @grew_from(old self) and @rows == old @rows and @impossible == old @impossible
   claim if succeeds { result.is_legal(@solver.problem) and result.holds(picks) }
   claim if fails Conflict { picks: blamed } {
     @solver.problem.rules_out(blamed) and every pick in blamed { picks.has(pick) }
@@ -311,7 +331,7 @@ pub spec fn is_falling_group(sizes: [Size], strength: Int, picks: [Pick]) -> Boo
   }
 }
 
-spec fn descends(picks: [Pick]) -> Bool {
+pub spec fn descends(picks: [Pick]) -> Bool {
   every at in 1..picks.size { picks[at].parameter < picks[at - 1].parameter }
 }
 
@@ -344,6 +364,29 @@ spec fn Grower.has_settled_values(self, prefix: [Pick], parameter: Int, count: I
       @has_settled(group)
     }
   }
+}
+
+// The prefix may begin a group, whose next pick may be for any parameter below high.
+spec fn Grower.can_continue(self, prefix: [Pick], high: Int) -> Bool {
+  is_falling_group(@solver.problem.sizes, prefix.size, prefix)
+    and high
+      <= if prefix.last() is some(last) { last.parameter } else { @solver.problem.sizes.size }
+}
+
+// Each reported group that goes on from the prefix does so with an earlier pick than this one. The
+// groups are settled in that order, which is why none is reported twice.
+spec fn Grower.reports_only_before(self, prefix: [Pick], parameter: Int, value: Int) -> Bool {
+  every group in @impossible {
+    if prefix.size < group.size and prefix.is_prefix_of(group) {
+      next = group[prefix.size]
+      next.parameter < parameter or (next.parameter == parameter and next.value < value)
+    }
+  }
+}
+
+// Each group that's been reported since then begins with the prefix.
+spec fn Grower.added_only_under(self, earlier: Grower, prefix: [Pick]) -> Bool {
+  every at in earlier.impossible.size..@impossible.size { prefix.is_prefix_of(@impossible[at]) }
 }
 
 // A pick's parameter has to be high enough for the picks after it to have lower ones.

@@ -4,10 +4,9 @@
 part ordering_proof
 
 import ./counting { has_too_many_groups, order_is_ignored }
-import ./grower { Refusal, Solution, is_falling_group }
-import ./problem { Pick, Problem, is_group, same_picks, shows }
+import ./grower { Refusal, Solution, descends, is_falling_group }
+import ./problem { Pick, Problem, are_in_order, ascends, comes_before, is_group, same_picks, shows }
 
-// Each impossible group is listed from its lowest parameter up, and the groups are sorted.
 pub fn solve(problem: Problem, strength: Size) -> Solution fails Refusal {
   require 1 <= strength <= problem.sizes.size
   claim terminates
@@ -17,7 +16,9 @@ pub fn solve(problem: Problem, strength: Size) -> Solution fails Refusal {
   }
 
   claim if succeeds {
-    every group in result.impossible { problem.rules_out(group) }
+    are_in_order(result.impossible) and every group in result.impossible {
+      is_group(problem.sizes, strength, group) and ascends(group) and problem.rules_out(group)
+    }
   }
 
   // No interaction that a legal row could have goes untried, and no other goes unreported.
@@ -56,6 +57,8 @@ pub fn solve(problem: Problem, strength: Size) -> Solution fails Refusal {
   }
 
   restored = order.restored(solution)
+  prove every row in restored.rows { problem.allows(row) }
+  prove every group in restored.impossible { problem.rules_out(group) }
 
   prove every group: List<Pick> {
     if is_group(problem.sizes, strength, group) {
@@ -63,6 +66,14 @@ pub fn solve(problem: Problem, strength: Size) -> Solution fails Refusal {
     }
   } by {
     still_accounted_for(order, problem, reordered, strength, solution, restored, group)
+  }
+
+  prove every group: List<Pick> {
+    if restored.reports(group) { problem.rules_out(group) }
+  }
+
+  prove every group: List<Pick> {
+    if restored.covers(group) { not problem.rules_out(group) }
   }
 
   restored
@@ -110,16 +121,46 @@ fn Order.reordered_picks(self, picks: [Pick]) -> List<Pick> {
 
 fn Order.restored(self, solution: Solution) -> Solution {
   proved require every row in solution.rows { row.size == @turns.size }
+  proved require are_different_groups(solution.impossible)
   claim @same_solution(result, solution)
+  claim are_in_order(result.impossible)
+  claim every group in result.impossible {
+    ascends(group) and group.size == solution.impossible[0].size
+  }
 
   Solution {
     rows: solution.rows.map(row => @turns.map(turn => row[turn])),
-    impossible: solution.impossible.map(group => @restored_picks(group)).sorted(),
+    impossible: @restored_report(solution.impossible),
   }
 }
 
+fn Order.restored_report(self, groups: [List<Pick>]) -> List<List<Pick>> {
+  proved require are_different_groups(groups)
+  claim @same_report(result, groups) and are_in_order(result)
+  claim every group in result { ascends(group) and group.size == groups[0].size }
+
+  var report = groups.map(group => @restored_picks(group))
+  prove every group in groups { group.all_distinct(pick => pick.parameter) } by {
+    descends_apart(group)
+  }
+
+  prove every group in report { ascends(group) and group.size == groups[0].size }
+  prove every later, group in report {
+    every at in 0..later { report[at] != group }
+  } by {
+    listed_alike(self, group, groups[at], groups[later])
+  }
+
+  prove is_strict_weak_order(report, (a, b) => a < b)
+  report.sort()
+  prove report.all_distinct(group => group)
+  proof sorted_is_in_order(report)
+  report
+}
+
 fn Order.restored_picks(self, picks: [Pick]) -> List<Pick> {
-  claim @same_group(result, picks)
+  claim @same_group(result, picks) and result.size == picks.size
+  claim if picks.all_distinct(pick => pick.parameter) { ascends(result) }
 
   picks.map(pick => Pick { parameter: @parameters[pick.parameter], value: pick.value }).sorted()
 }

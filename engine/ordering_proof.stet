@@ -38,12 +38,23 @@ spec fn Order.same_problem(self, problem: Problem, moved: Problem) -> Bool {
 spec fn Order.same_solution(self, solution: Solution, moved: Solution) -> Bool {
   solution.rows.size == moved.rows.size
     and (every at, row in solution.rows { @same_row(row, moved.rows[at]) })
-    and (every group in solution.impossible {
-      any other in moved.impossible { @same_group(group, other) }
-    })
-    and every other in moved.impossible {
-      any group in solution.impossible { @same_group(group, other) }
+    and @same_report(solution.impossible, moved.impossible)
+}
+
+// The groups are the same, though they may be in another order.
+spec fn Order.same_report(self, groups: [List<Pick>], moved: [List<Pick>]) -> Bool {
+  (every group in groups {
+    any other in moved { @same_group(group, other) }
+  })
+    and every other in moved {
+      any group in groups { @same_group(group, other) }
     }
+}
+
+// The groups have one size, are listed as the grower lists them, and aren't repeated.
+spec fn are_different_groups(groups: [List<Pick>]) -> Bool {
+  groups.all_distinct(group => group)
+    and every group in groups { descends(group) and group.size == groups[0].size }
 }
 
 proof fn same_sizes(order: Order, sizes: [Size], moved: [Size]) {
@@ -147,4 +158,30 @@ proof fn still_accounted_for(
     report = restored.impossible.first_where(each => order.same_group(each, falling))
     if report is some(reported) { prove same_picks(reported, group) }
   }
+}
+
+proof fn descends_apart(picks: [Pick]) {
+  require descends(picks)
+  claim picks.all_distinct(pick => pick.parameter)
+}
+
+// The grower has only one way to list a group.
+proof fn listed_alike(order: Order, group: [Pick], a: [Pick], b: [Pick]) {
+  require descends(a), descends(b)
+  claim if order.same_group(group, a) and order.same_group(group, b) { a == b }
+
+  if order.same_group(group, a) and order.same_group(group, b) {
+    prove same_picks(a, b)
+    same_members_sorted(a, b, (x, y) => x.parameter > y.parameter)
+  }
+}
+
+proof fn sorted_is_in_order(groups: [List<Pick>]) {
+  require every group in groups { group.size == groups[0].size }
+  require groups.all_distinct(group => group)
+  require every later, group in groups {
+    every at in 0..later { not group < groups[at] }
+  }
+
+  claim are_in_order(groups)
 }

@@ -59,3 +59,24 @@ pub spec fn is_group(sizes: [Size], strength: Int, picks: [Pick]) -> Bool {
 pub spec fn same_picks(a: [Pick], b: [Pick]) -> Bool {
   (every pick in a { b.has(pick) }) and every pick in b { a.has(pick) }
 }
+
+// The picks go from the lowest parameter up.
+pub spec fn ascends(picks: [Pick]) -> Bool {
+  every later, pick in picks {
+    every at in 0..later { picks[at].parameter < pick.parameter }
+  }
+}
+
+// Where the groups first differ, a has the lower parameter, or else the lower value.
+pub spec fn comes_before(a: [Pick], b: [Pick]) -> Bool {
+  any at in 0..min(a.size, b.size) {
+    a[..at] == b[..at] and (a[at].parameter, a[at].value) < (b[at].parameter, b[at].value)
+  }
+}
+
+// The groups are sorted, and none is repeated.
+pub spec fn are_in_order(groups: [List<Pick>]) -> Bool {
+  every later, group in groups {
+    every at in 0..later { comes_before(groups[at], group) }
+  }
+}

@@ -8,6 +8,8 @@
 
 pub module
 
+part covering_proof
+
 import ./engine/ordering
 import ./engine/problem { Pick, Problem }
 
@@ -19,6 +21,10 @@ pub type Model {
   choices: List<List<Choice>>,
   problem: Problem,
 }
+  // Each parameter has a name of its own, and as many values as the engine is told.
+  claim @choices.size == @problem.sizes.size
+    and every at, column in @choices { column.size == @problem.sizes[at] and column.size > 0 }
+  claim names_agree(@parameters, @choices)
 
 // Turns a parameter's values into choices, and rows back into its values.
 pub type Parameter<T: Owned> {
@@ -61,6 +67,8 @@ pub type Refusal =
 pub data IllegalRow { position: Size, conflict: Combination }
 
 pub fn Model.new() -> Model {
+  claim result.choices.is_empty()
+
   Model { parameters: Map(), choices: [], problem: Problem { sizes: [], exclusions: [] } }
 }
 
@@ -71,6 +79,13 @@ pub fn Model.add_parameter<T: Owned + Copy + Shown>(
   name: Str,
   values: [T],
 ) -> Parameter<T> fails Refusal {
+  claim fails == not (old self).can_add(name, values.map(value => printed(value)))
+  claim if fails {
+    identical(self, old self)
+  } else {
+    @added(old self, name, values.map(value => printed(value)))
+  }
+
   @add_labeled_parameter(name, values, printed)
 }
 
@@ -84,11 +99,24 @@ pub fn Model.add_labeled_parameter<T: Owned + Copy>(
   values: [T],
   take label_of: fn(T) -> Text,
 ) -> Parameter<T> fails Refusal {
+  spec labels = values.map(value => (old label_of)(value))
+
+  claim fails == not (old self).can_add(name, labels)
+  claim if fails { identical(self, old self) } else { @added(old self, name, labels) }
+
   if @parameters.has(name) { fail :repeated_parameter(name) }
   if values.is_empty() { fail :no_values(name) }
 
   var by_label = Map<Text, T>(), picks = Map<Text, Pick>()
   for at, value in values {
+    invariant picks.size == at and labels[..at].all_distinct(each => each)
+    invariant every each: Text { by_label.has(each) == picks.has(each) }
+    invariant every place, entry in picks.entry_list() {
+      entry.key == labels[place]
+        and entry.value.parameter == @choices.size
+        and entry.value.value == place
+    }
+
     label = label_of(value)
     if by_label.has(label) { fail :repeated_value(Choice(name, label)) }
     by_label[label] = value
@@ -174,6 +202,8 @@ pub fn Parameter.find_in<T: Owned + Copy>(self, group: Combination) -> T? {
 
 // Makes a choice from text, such as a line of a settings file. In code, use Parameter.set_to.
 pub fn Choice.new(parameter: Str, label: Str) -> Choice {
+  claim result.parameter() == parameter and result.label() == label
+
   Choice { text: Frozen.of(ChoiceText { parameter, label }) }
 }
 
@@ -215,4 +245,26 @@ pub Refusal is Shown {
       :no_value_in_row(name) => "the row has no value of the parameter {name}"
     }
   }
+}
+
+// The claims are written in these terms, which are never compiled.
+
+// The name is new, and there are some labels, which are all different.
+spec fn Model.can_add(self, name: Str, labels: [Text]) -> Bool {
+  (every column in @choices {
+    every choice in column { choice.parameter() != name }
+  })
+    and labels.size > 0
+    and labels.all_distinct(label => label)
+}
+
+// The earlier model has gained a last parameter, with this name and these labels in this order.
+spec fn Model.added(self, earlier: Model, name: Str, labels: [Text]) -> Bool {
+  at = earlier.choices.size
+  @choices.size == at + 1
+    and earlier.choices.is_prefix_of(@choices)
+    and @choices[at].size == labels.size
+    and every value, choice in @choices[at] {
+      choice.parameter() == name and choice.label() == labels[value]
+    }
 }

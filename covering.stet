@@ -20,11 +20,19 @@ pub type Model {
   parameters: Map<Text, Map<Text, Pick>>,
   choices: List<List<Choice>>,
   problem: Problem,
+
+  // Just what exclude and require_row were given. Only proofs read these, so they aren't stored.
+  exclusions: ProofOnly<List<List<Choice>>> = proof_only([]),
+  required: ProofOnly<List<List<Choice>>> = proof_only([]),
 }
   // Each parameter has a name of its own, and as many values as the engine is told.
   claim @choices.size == @problem.sizes.size
     and every at, column in @choices { column.size == @problem.sizes[at] and column.size > 0 }
   claim names_agree(@parameters, @choices)
+
+  // The engine gets those exclusions and required rows, and no others.
+  claim all_stand_for(@choices, @problem.exclusions, @exclusions)
+  claim all_stand_for(@choices, @problem.required, @required)
 
 // Turns a parameter's values into choices, and rows back into its values.
 pub type Parameter<T: Owned> {
@@ -67,7 +75,7 @@ pub type Refusal =
 pub data IllegalRow { position: Size, conflict: Combination }
 
 pub fn Model.new() -> Model {
-  claim result.choices.is_empty()
+  claim result.choices.is_empty() and result.exclusions.is_empty() and result.required.is_empty()
 
   Model { parameters: Map(), choices: [], problem: Problem { sizes: [], exclusions: [] } }
 }
@@ -131,15 +139,35 @@ pub fn Model.add_labeled_parameter<T: Owned + Copy>(
 
 // Rules out every row that has all of these choices.
 pub fn Model.exclude(edit self, choices: [Choice]) fails Refusal {
+  claim fails == (choices.is_empty() or not (old self).could_combine(choices))
+  claim if fails {
+    identical(self, old self)
+  } else {
+    @exclusions == old @exclusions + [choices]
+      and @required == old @required
+      and @choices == old @choices
+  }
+
   // Every row has all of no choices, so this would silently empty the table.
   if choices.is_empty() { fail :empty_exclusion }
   @problem.exclusions.push(@picks_for(choices))
+  @exclusions = proof_only(@exclusions + [choices])
 }
 
 // Asks for a row that has all of these choices, and leaves its other parameters to the generator.
 // Whether it's legal is decided by generate, since more exclusions may follow.
 pub fn Model.require_row(edit self, choices: [Choice]) fails Refusal {
+  claim fails == not (old self).could_combine(choices)
+  claim if fails {
+    identical(self, old self)
+  } else {
+    @required == old @required + [choices]
+      and @exclusions == old @exclusions
+      and @choices == old @choices
+  }
+
   @problem.required.push(@picks_for(choices))
+  @required = proof_only(@required + [choices])
 }
 
 // Returns legal rows that between them have every feasible group of `strength` values. The strength
@@ -166,8 +194,20 @@ pub fn Model.generate(self, strength: Int = 2) -> Table fails Refusal uses nothi
 
 // Returns one pick for each parameter that the choices name.
 fn Model.picks_for(self, choices: [Choice]) -> List<Pick> fails Refusal {
+  claim fails == not @could_combine(choices)
+  claim if succeeds { stands_for(@choices, result, choices) }
+
   var picks = Map<Size, Pick>()
-  for choice in choices {
+  for done, choice in choices {
+    invariant @could_combine(choices[..done])
+    invariant every parameter, pick in picks {
+      pick.parameter == parameter and any each in choices[..done] { is_place(@choices, pick, each) }
+    }
+
+    invariant every each in choices[..done] {
+      any _, pick in picks { is_place(@choices, pick, each) }
+    }
+
     labels = @parameters.get(choice.parameter()) else fail :unknown_choice(choice)
     pick = labels.get(choice.label()) else fail :unknown_choice(choice)
     earlier = picks.get_or_insert(pick.parameter, pick)
@@ -263,8 +303,23 @@ spec fn Model.added(self, earlier: Model, name: Str, labels: [Text]) -> Bool {
   at = earlier.choices.size
   @choices.size == at + 1
     and earlier.choices.is_prefix_of(@choices)
+    and @exclusions == earlier.exclusions
+    and @required == earlier.required
     and @choices[at].size == labels.size
     and every value, choice in @choices[at] {
       choice.parameter() == name and choice.label() == labels[value]
     }
+}
+
+spec fn Model.has(self, choice: Choice) -> Bool {
+  any column in @choices { column.has(choice) }
+}
+
+// The model has all of these choices, and no two are different values of one parameter.
+spec fn Model.could_combine(self, choices: [Choice]) -> Bool {
+  every a in choices {
+    @has(a) and every b in choices {
+      if a.parameter() == b.parameter() { a == b }
+    }
+  }
 }

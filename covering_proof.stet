@@ -29,3 +29,24 @@ spec fn names_agree(parameters: Map<Text, Map<Text, Pick>>, choices: [List<Choic
       }
     }
 }
+
+// The pick is the choice's place in the lists of choices.
+spec fn is_place(choices: [List<Choice>], pick: Pick, choice: Choice) -> Bool {
+  pick.parameter < choices.size
+    and pick.value < choices[pick.parameter].size
+    and choices[pick.parameter][pick.value] == choice
+}
+
+// The picks are the places of the given choices, in any order.
+spec fn stands_for(choices: [List<Choice>], picks: [Pick], given: [Choice]) -> Bool {
+  (every pick in picks {
+    any choice in given { is_place(choices, pick, choice) }
+  })
+    and every choice in given {
+      any pick in picks { is_place(choices, pick, choice) }
+    }
+}
+
+spec fn all_stand_for(choices: [List<Choice>], lists: [List<Pick>], given: [List<Choice>]) -> Bool {
+  lists.size == given.size and every at, picks in lists { stands_for(choices, picks, given[at]) }
+}

@@ -10,8 +10,10 @@ pub module
 
 part covering_proof
 
+import ./engine/counting { has_too_many_groups }
+import ./engine/grower { Solution }
 import ./engine/ordering
-import ./engine/problem { Pick, Problem }
+import ./engine/problem { Pick, Problem, shows }
 
 // The parameters, exclusions and required rows that a table is generated from. A call that's
 // refused leaves the model as it was.
@@ -173,16 +175,62 @@ pub fn Model.require_row(edit self, choices: [Choice]) fails Refusal {
 // Returns legal rows that between them have every feasible group of `strength` values. The strength
 // has to be from 1 to the number of parameters. If no row is legal, every group is impossible.
 pub fn Model.generate(self, strength: Int = 2) -> Table fails Refusal uses nothing {
+  spec is_in_range = 1 <= strength <= @choices.size
+  spec is_too_large = is_in_range and has_too_many_groups(@problem.sizes, strength)
+
+  claim terminates
+
+  // A model is refused for these three reasons, and no others.
+  claim (fails Refusal.strength_out_of_range(_)) == not is_in_range
+  claim (fails Refusal.too_many_groups) == is_too_large
+  claim if is_in_range and not is_too_large {
+    if any row in @required { @rules_out(row) } { fails Refusal.illegal_row(_) } else { succeeds }
+  }
+
+  claim if fails Refusal.illegal_row(refused) {
+    refused.position < @required.size
+      and has_all(@required[refused.position], refused.conflict.choices)
+      and @rules_out(refused.conflict.choices)
+      and every row in @required[..refused.position] { not @rules_out(row) }
+  }
+
+  claim if succeeds {
+    every row in result.rows { @allows(row.choices) }
+  }
+
+  claim if succeeds {
+    @required.size <= result.rows.size
+      and every at, row in @required { has_all(result.rows[at].choices, row) }
+  }
+
   if not 1 <= strength <= @problem.sizes.size { fail :strength_out_of_range(strength) }
+
+  prove every at, row in @required {
+    @rules_out(row) == @problem.rules_out(@problem.required[at])
+  } by {
+    ruled_out_alike(self, @problem.required[at], row)
+  }
 
   solution = ordering.solve(@problem, strength) catch refusal {
     match refusal {
       :too_many_groups => fail :too_many_groups
       :illegal_row(position, picks) => {
-        fail :illegal_row(IllegalRow { position, conflict: @combination_of(picks) })
+        conflict = @combination_of(picks)
+        proof ruled_out_alike(self, picks, conflict.choices)
+        prove has_all(@required[position], conflict.choices)
+        fail :illegal_row(IllegalRow { position, conflict })
       }
     }
   }
+
+  table = @table_of(solution)
+  proof rows_are_right(self, solution, table)
+  table
+}
+
+fn Model.table_of(self, solution: Solution) -> Table {
+  proved require every row in solution.rows { row.size == @choices.size }
+  claim @same_table(solution, result)
 
   Table {
     rows: solution.rows.map(row => {
@@ -222,6 +270,8 @@ fn Model.picks_for(self, choices: [Choice]) -> List<Pick> fails Refusal {
 }
 
 fn Model.combination_of(self, picks: [Pick]) -> Combination {
+  claim are_places(@choices, picks, result.choices)
+
   Combination { choices: picks.map(pick => @choices[pick.parameter][pick.value]) }
 }
 
@@ -322,4 +372,20 @@ spec fn Model.could_combine(self, choices: [Choice]) -> Bool {
       if a.parameter() == b.parameter() { a == b }
     }
   }
+}
+
+spec fn has_all(row: [Choice], choices: [Choice]) -> Bool {
+  every choice in choices { row.has(choice) }
+}
+
+// The row has one value of each parameter, in their order, and breaks no exclusion.
+spec fn Model.allows(self, row: [Choice]) -> Bool {
+  row.size == @choices.size
+    and (every at, choice in row { @choices[at].has(choice) })
+    and every exclusion in @exclusions { not has_all(row, exclusion) }
+}
+
+// No legal row has all of these choices.
+spec fn Model.rules_out(self, choices: [Choice]) -> Bool {
+  every row: List<Choice> { not (@allows(row) and has_all(row, choices)) }
 }

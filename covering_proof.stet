@@ -50,3 +50,79 @@ spec fn stands_for(choices: [List<Choice>], picks: [Pick], given: [Choice]) -> B
 spec fn all_stand_for(choices: [List<Choice>], lists: [List<Pick>], given: [List<Choice>]) -> Bool {
   lists.size == given.size and every at, picks in lists { stands_for(choices, picks, given[at]) }
 }
+
+// The same, in the same order.
+spec fn are_places(choices: [List<Choice>], picks: [Pick], given: [Choice]) -> Bool {
+  picks.size == given.size and every at, pick in picks { is_place(choices, pick, given[at]) }
+}
+
+spec fn Model.same_row(self, numbers: [Size], row: [Choice]) -> Bool {
+  numbers.size == @choices.size
+    and row.size == @choices.size
+    and every at, value in numbers { value < @choices[at].size and @choices[at][value] == row[at] }
+}
+
+spec fn Model.same_table(self, solution: Solution, table: Table) -> Bool {
+  solution.rows.size == table.rows.size
+    and (every at, numbers in solution.rows { @same_row(numbers, table.rows[at].choices) })
+    and solution.impossible.size == table.impossible.size
+    and every at, picks in solution.impossible {
+      are_places(@choices, picks, table.impossible[at].choices)
+    }
+}
+
+// Where the choice is among the model's parameters and values, if the model has it.
+spec fn Model.place_of(self, choice: Choice) -> Pick {
+  @parameters.get(choice.parameter())?.get(choice.label()) else Pick { parameter: 0, value: 0 }
+}
+
+proof fn shows_alike(model: Model, numbers: [Size], row: [Choice], picks: [Pick], given: [Choice]) {
+  require model.same_row(numbers, row), stands_for(model.choices, picks, given)
+  claim shows(numbers, picks) == has_all(row, given)
+}
+
+proof fn allows_alike(model: Model, numbers: [Size], row: [Choice]) {
+  require model.same_row(numbers, row)
+  claim model.problem.allows(numbers) == model.allows(row)
+
+  prove every at, exclusion in model.exclusions {
+    shows(numbers, model.problem.exclusions[at]) == has_all(row, exclusion)
+  } by {
+    shows_alike(model, numbers, row, model.problem.exclusions[at], exclusion)
+  }
+}
+
+proof fn ruled_out_alike(model: Model, picks: [Pick], given: [Choice]) {
+  require stands_for(model.choices, picks, given)
+  claim model.problem.rules_out(picks) == model.rules_out(given)
+
+  prove every row: List<Choice> {
+    if model.problem.rules_out(picks) and model.allows(row) { not has_all(row, given) }
+  } by {
+    numbers = row.map(choice => model.place_of(choice).value)
+    allows_alike(model, numbers, row)
+    shows_alike(model, numbers, row, picks, given)
+  }
+
+  prove every numbers: List<Size> {
+    if model.rules_out(given) and model.problem.allows(numbers) { not shows(numbers, picks) }
+  } by {
+    row = range_list(0, numbers.size).map(at => model.choices[at][numbers[at]])
+    allows_alike(model, numbers, row)
+    shows_alike(model, numbers, row, picks, given)
+  }
+}
+
+proof fn rows_are_right(model: Model, solution: Solution, table: Table) {
+  require model.same_table(solution, table)
+  require every numbers in solution.rows { model.problem.allows(numbers) }
+  require model.required.size <= solution.rows.size
+  require every at, picks in model.problem.required { shows(solution.rows[at], picks) }
+  claim every at, row in table.rows { model.allows(row.choices) } by {
+    allows_alike(model, solution.rows[at], row.choices)
+  }
+
+  claim every at, given in model.required { has_all(table.rows[at].choices, given) } by {
+    shows_alike(model, solution.rows[at], table.rows[at].choices, model.problem.required[at], given)
+  }
+}

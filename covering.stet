@@ -13,7 +13,7 @@ part covering_proof
 import ./engine/counting { has_too_many_groups }
 import ./engine/grower { Solution }
 import ./engine/ordering
-import ./engine/problem { Pick, Problem, shows }
+import ./engine/problem { Pick, Problem, are_in_order, ascends, is_group, same_picks, shows }
 
 // The parameters, exclusions and required rows that a table is generated from. A call that's
 // refused leaves the model as it was.
@@ -203,6 +203,23 @@ pub fn Model.generate(self, strength: Int = 2) -> Table fails Refusal uses nothi
       and every at, row in @required { has_all(result.rows[at].choices, row) }
   }
 
+  // No interaction that a legal row could have goes untried, and no other goes unreported.
+  claim if succeeds {
+    every group: List<Choice> {
+      if @is_group(strength, group) {
+        if @rules_out(group) { result.reports(group) } else { result.covers(group) }
+      }
+    }
+  }
+
+  claim if succeeds {
+    every group in result.impossible {
+      @is_group(strength, group.choices) and @rules_out(group.choices)
+    }
+  }
+
+  claim if succeeds { @is_sorted_report(result.impossible) }
+
   if not 1 <= strength <= @problem.sizes.size { fail :strength_out_of_range(strength) }
 
   prove every at, row in @required {
@@ -225,6 +242,15 @@ pub fn Model.generate(self, strength: Int = 2) -> Table fails Refusal uses nothi
 
   table = @table_of(solution)
   proof rows_are_right(self, solution, table)
+  proof report_is_right(self, strength, solution, table)
+  prove every group: List<Choice> {
+    if @is_group(strength, group) {
+      if @rules_out(group) { table.reports(group) } else { table.covers(group) }
+    }
+  } by {
+    is_accounted_for(self, strength, solution, table, group)
+  }
+
   table
 }
 
@@ -388,4 +414,33 @@ spec fn Model.allows(self, row: [Choice]) -> Bool {
 // No legal row has all of these choices.
 spec fn Model.rules_out(self, choices: [Choice]) -> Bool {
   every row: List<Choice> { not (@allows(row) and has_all(row, choices)) }
+}
+
+// The choices, in any order, give values to `strength` different parameters.
+spec fn Model.is_group(self, strength: Int, choices: [Choice]) -> Bool {
+  choices.size == strength
+    and choices.all_distinct(choice => choice.parameter())
+    and every choice in choices { @has(choice) }
+}
+
+spec fn Table.covers(self, group: [Choice]) -> Bool {
+  any row in @rows { has_all(row.choices, group) }
+}
+
+spec fn Table.reports(self, group: [Choice]) -> Bool {
+  any reported in @impossible {
+    has_all(reported.choices, group) and has_all(group, reported.choices)
+  }
+}
+
+// Each group's choices, and the groups themselves, follow the order in which the parameters and
+// their values were given. So no group is there twice.
+spec fn Model.is_sorted_report(self, groups: [Combination]) -> Bool {
+  places = groups.map(group => group.choices.map(choice => @place_of(choice)))
+  are_in_order(places) and every picks in places { ascends(picks) }
+}
+
+// Where the choice is among the model's parameters and values, if the model has it.
+spec fn Model.place_of(self, choice: Choice) -> Pick {
+  @parameters.get(choice.parameter())?.get(choice.label()) else Pick { parameter: 0, value: 0 }
 }

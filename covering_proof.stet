@@ -71,11 +71,6 @@ spec fn Model.same_table(self, solution: Solution, table: Table) -> Bool {
     }
 }
 
-// Where the choice is among the model's parameters and values, if the model has it.
-spec fn Model.place_of(self, choice: Choice) -> Pick {
-  @parameters.get(choice.parameter())?.get(choice.label()) else Pick { parameter: 0, value: 0 }
-}
-
 proof fn shows_alike(model: Model, numbers: [Size], row: [Choice], picks: [Pick], given: [Choice]) {
   require model.same_row(numbers, row), stands_for(model.choices, picks, given)
   claim shows(numbers, picks) == has_all(row, given)
@@ -124,5 +119,68 @@ proof fn rows_are_right(model: Model, solution: Solution, table: Table) {
 
   claim every at, given in model.required { has_all(table.rows[at].choices, given) } by {
     shows_alike(model, solution.rows[at], table.rows[at].choices, model.problem.required[at], given)
+  }
+}
+
+proof fn groups_alike(model: Model, strength: Int, picks: [Pick], given: [Choice]) {
+  require are_places(model.choices, picks, given)
+  claim is_group(model.problem.sizes, strength, picks) == model.is_group(strength, given)
+  claim model.problem.rules_out(picks) == model.rules_out(given)
+  claim given.map(choice => model.place_of(choice)) == picks
+
+  ruled_out_alike(model, picks, given)
+}
+
+proof fn report_is_right(model: Model, strength: Int, solution: Solution, table: Table) {
+  require model.same_table(solution, table), are_in_order(solution.impossible)
+  require every picks in solution.impossible {
+    is_group(model.problem.sizes, strength, picks)
+      and ascends(picks)
+      and model.problem.rules_out(picks)
+  }
+
+  claim every group in table.impossible {
+    model.is_group(strength, group.choices) and model.rules_out(group.choices)
+  }
+
+  claim model.is_sorted_report(table.impossible)
+
+  prove every at, group in table.impossible {
+    model.is_group(strength, group.choices)
+      and model.rules_out(group.choices)
+      and group.choices.map(choice => model.place_of(choice)) == solution.impossible[at]
+  } by {
+    groups_alike(model, strength, solution.impossible[at], group.choices)
+  }
+
+  prove table.impossible.map(group => group.choices.map(choice => model.place_of(choice)))
+    == solution.impossible
+}
+
+proof fn is_accounted_for(
+  model: Model,
+  strength: Int,
+  solution: Solution,
+  table: Table,
+  group: List<Choice>,
+) {
+  require model.same_table(solution, table), model.is_group(strength, group)
+  require every picks: List<Pick> {
+    if is_group(model.problem.sizes, strength, picks) {
+      if model.problem.rules_out(picks) { solution.reports(picks) } else { solution.covers(picks) }
+    }
+  }
+
+  claim if model.rules_out(group) { table.reports(group) } else { table.covers(group) }
+
+  picks = group.map(choice => model.place_of(choice))
+  groups_alike(model, strength, picks, group)
+  if solution.rows.find_where(numbers => shows(numbers, picks)) is some(at) {
+    shows_alike(model, solution.rows[at], table.rows[at].choices, picks, group)
+  }
+
+  if solution.impossible.find_where(reported => same_picks(reported, picks)) is some(at) {
+    prove has_all(table.impossible[at].choices, group)
+      and has_all(group, table.impossible[at].choices)
   }
 }

@@ -96,6 +96,8 @@ pub fn Model.add_parameter<T: Owned + Copy + Shown>(
     @added(old self, name, values.map(value => printed(value)))
   }
 
+  claim if succeeds { result.translates(values, @choices[@choices.size - 1]) }
+
   @add_labeled_parameter(name, values, printed)
 }
 
@@ -113,6 +115,7 @@ pub fn Model.add_labeled_parameter<T: Owned + Copy>(
 
   claim fails == not (old self).can_add(name, labels)
   claim if fails { identical(self, old self) } else { @added(old self, name, labels) }
+  claim if succeeds { result.translates(values, @choices[@choices.size - 1]) }
 
   if @parameters.has(name) { fail :repeated_parameter(name) }
   if values.is_empty() { fail :no_values(name) }
@@ -120,6 +123,7 @@ pub fn Model.add_labeled_parameter<T: Owned + Copy>(
   var by_label = Map<Text, T>(), picks = Map<Text, Pick>()
   for at, value in values {
     invariant picks.size == at and labels[..at].all_distinct(each => each)
+    invariant every place, each in values[..at] { identical(by_label.get(labels[place]), each) }
     invariant every each: Text { by_label.has(each) == picks.has(each) }
     invariant every place, entry in picks.entry_list() {
       entry.key == labels[place]
@@ -302,16 +306,32 @@ fn Model.combination_of(self, picks: [Pick]) -> Combination {
 }
 
 // A value that the parameter doesn't have is refused when the choice is given to a model.
-pub fn Parameter.set_to(self, value: T) -> Choice { Choice(@name, @label_of(value)) }
+pub fn Parameter.set_to(self, value: T) -> Choice {
+  claim @makes(value, result)
+
+  Choice(@name, @label_of(value))
+}
 
 // Returns the parameter's value in a row. It can't fail for a row of the model that it was added
 // to.
 pub fn Parameter.value_in<T: Owned + Copy>(self, row: Combination) -> T fails Refusal {
+  claim if @find_in(row) is some(value) { succeeds and identical(result, value) } else { fails }
+
   @find_in(row) else fail :no_value_in_row(@name)
 }
 
 // Returns the parameter's value in a group, or none if the group has none of its values.
 pub fn Parameter.find_in<T: Owned + Copy>(self, group: Combination) -> T? {
+  claim if result is some(value) {
+    any choice in group.choices { @reads(choice, value) }
+  }
+
+  claim if group.choices.all_distinct(choice => choice.parameter()) {
+    every choice in group.choices {
+      if choice.parameter() == @name { identical(result, @values.get(choice.label())) }
+    }
+  }
+
   choice = try group.choices.first_where(each => each.parameter() == @name)
   try @values.get(choice.label())
 }
@@ -443,4 +463,18 @@ spec fn Model.is_sorted_report(self, groups: [Combination]) -> Bool {
 // Where the choice is among the model's parameters and values, if the model has it.
 spec fn Model.place_of(self, choice: Choice) -> Pick {
   @parameters.get(choice.parameter())?.get(choice.label()) else Pick { parameter: 0, value: 0 }
+}
+
+spec fn Parameter.makes(self, value: T, choice: Choice) -> Bool {
+  choice.parameter() == @name and choice.label() == @label_of(value)
+}
+
+spec fn Parameter.reads(self, choice: Choice, value: T) -> Bool {
+  choice.parameter() == @name and identical(@values.get(choice.label()), value)
+}
+
+// The parameter turns each of its values into the model's choice for it, and back.
+spec fn Parameter.translates(self, values: [T], column: [Choice]) -> Bool {
+  values.size == column.size
+    and every at, value in values { @makes(value, column[at]) and @reads(column[at], value) }
 }

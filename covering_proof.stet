@@ -184,3 +184,21 @@ proof fn is_accounted_for(
       and has_all(group, table.impossible[at].choices)
   }
 }
+
+// A parameter finds its value in any legal row of its model, and it's the value that the row's
+// choice was made from.
+pub proof fn value_is_found(
+  model: Model,
+  at: Size,
+  parameter: Parameter<Int>,
+  values: [Int],
+  row: Combination,
+) {
+  require at < model.choices.size, parameter.translates(values, model.choices[at])
+  require model.allows(row.choices)
+  claim parameter.find_in(row) is some(value)
+    and values.has(value)
+    and parameter.makes(value, row.choices[at])
+
+  prove row.choices.all_distinct(choice => choice.parameter())
+}

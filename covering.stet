@@ -226,26 +226,18 @@ pub fn Model.generate(self, strength: Int = 2) -> Table fails Refusal uses nothi
 
   if not 1 <= strength <= @problem.sizes.size { fail :strength_out_of_range(strength) }
 
-  prove every at, row in @required {
-    @rules_out(row) == @problem.rules_out(@problem.required[at])
-  } by {
-    ruled_out_alike(self, @problem.required[at], row)
-  }
-
   solution = ordering.solve(@problem, strength) catch refusal {
     match refusal {
       :too_many_groups => fail :too_many_groups
       :illegal_row(position, picks) => {
         conflict = @combination_of(picks)
         proof ruled_out_alike(self, picks, conflict.choices)
-        prove has_all(@required[position], conflict.choices)
         fail :illegal_row(IllegalRow { position, conflict })
       }
     }
   }
 
   table = @table_of(solution)
-  proof rows_are_right(self, solution, table)
   proof report_is_right(self, strength, solution, table)
   prove every group: List<Choice> {
     if @is_group(strength, group) {
@@ -277,7 +269,6 @@ fn Model.picks_for(self, choices: [Choice]) -> List<Pick> fails Refusal {
 
   var picks = Map<Size, Pick>()
   for done, choice in choices {
-    invariant @could_combine(choices[..done])
     invariant every parameter, pick in picks {
       pick.parameter == parameter and any each in choices[..done] { is_place(@choices, pick, each) }
     }

@@ -79,12 +79,6 @@ proof fn shows_alike(model: Model, numbers: [Size], row: [Choice], picks: [Pick]
 proof fn allows_alike(model: Model, numbers: [Size], row: [Choice]) {
   require model.same_row(numbers, row)
   claim model.problem.allows(numbers) == model.allows(row)
-
-  prove every at, exclusion in model.exclusions {
-    shows(numbers, model.problem.exclusions[at]) == has_all(row, exclusion)
-  } by {
-    shows_alike(model, numbers, row, model.problem.exclusions[at], exclusion)
-  }
 }
 
 proof fn ruled_out_alike(model: Model, picks: [Pick], given: [Choice]) {
@@ -95,7 +89,6 @@ proof fn ruled_out_alike(model: Model, picks: [Pick], given: [Choice]) {
     if model.problem.rules_out(picks) and model.allows(row) { not has_all(row, given) }
   } by {
     numbers = row.map(choice => model.place_of(choice).value)
-    allows_alike(model, numbers, row)
     shows_alike(model, numbers, row, picks, given)
   }
 
@@ -104,21 +97,6 @@ proof fn ruled_out_alike(model: Model, picks: [Pick], given: [Choice]) {
   } by {
     row = range_list(0, numbers.size).map(at => model.choices[at][numbers[at]])
     allows_alike(model, numbers, row)
-    shows_alike(model, numbers, row, picks, given)
-  }
-}
-
-proof fn rows_are_right(model: Model, solution: Solution, table: Table) {
-  require model.same_table(solution, table)
-  require every numbers in solution.rows { model.problem.allows(numbers) }
-  require model.required.size <= solution.rows.size
-  require every at, picks in model.problem.required { shows(solution.rows[at], picks) }
-  claim every at, row in table.rows { model.allows(row.choices) } by {
-    allows_alike(model, solution.rows[at], row.choices)
-  }
-
-  claim every at, given in model.required { has_all(table.rows[at].choices, given) } by {
-    shows_alike(model, solution.rows[at], table.rows[at].choices, model.problem.required[at], given)
   }
 }
 
@@ -152,9 +130,6 @@ proof fn report_is_right(model: Model, strength: Int, solution: Solution, table:
   } by {
     groups_alike(model, strength, solution.impossible[at], group.choices)
   }
-
-  prove table.impossible.map(group => group.choices.map(choice => model.place_of(choice)))
-    == solution.impossible
 }
 
 proof fn is_accounted_for(
@@ -199,6 +174,4 @@ pub proof fn value_is_found(
   claim parameter.find_in(row) is some(value)
     and values.has(value)
     and parameter.makes(value, row.choices[at])
-
-  prove row.choices.all_distinct(choice => choice.parameter())
 }

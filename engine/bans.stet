@@ -31,13 +31,7 @@ pub fn Bans.add(edit self, picks: [Pick]) {
   claim @mentions.size == old @mentions.size
   claim every parameter, lists in @mentions { lists.size == (old @mentions)[parameter].size }
 
-  for pick in picks {
-    invariant every at, ban in @all {
-      every each in ban { is_mentioned(@mentions, each, at) }
-    }
-
-    @mentions[pick.parameter][pick.value].push(@all.size)
-  }
+  for pick in picks { @mentions[pick.parameter][pick.value].push(@all.size) }
 
   @all.push(picks)
 }

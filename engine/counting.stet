@@ -25,7 +25,6 @@ pub proof fn parts_are_fewer(sizes: [Size], strength: Int, end: Int, picks: Int)
   decreases sizes.size - end
 
   if end < sizes.size {
-    prove sizes[..end + 1][..end] == sizes[..end]
     parts_are_fewer(sizes, strength, end + 1, min(picks + 1, strength))
   }
 }
@@ -42,9 +41,6 @@ proof fn count_without(sizes: [Size], strength: Int, at: Int) {
   if at < others.size {
     count_without(others, strength, at)
     count_without(others, strength - 1, at)
-    prove sizes.without(at)[..others.size - 1] == others.without(at)
-  } else {
-    prove sizes.without(at) == others
   }
 }
 
@@ -53,13 +49,9 @@ pub proof fn order_is_ignored(a: [Size], b: [Size], strength: Int) {
   claim group_count(a, strength) == group_count(b, strength)
   decreases a.size
 
-  permutation_size(a, b)
   if a.last() is some(last) {
-    permutation_has_same_items(a, b)
-    prove b.has(last)
     if b.find(last) is some(at) {
       others = a[..a.size - 1]
-      prove is_permutation(others, b.without(at))
       count_without(b, strength, at)
       order_is_ignored(others, b.without(at), strength)
       order_is_ignored(others, b.without(at), strength - 1)

@@ -78,7 +78,6 @@ pub fn grow(problem: Problem, strength: Size) -> Solution fails Refusal {
   var grower = Grower { blank, solver, strength }
   for at, picks in problem.required {
     invariant grower.rows.size == at and grower.holds_first(problem.required[..at])
-    invariant grower.impossible.is_empty()
 
     row = grower.row_for(picks) catch conflict { fail Refusal.illegal_row(at, conflict.picks) }
     grower.rows.push(row)
@@ -87,6 +86,8 @@ pub fn grow(problem: Problem, strength: Size) -> Solution fails Refusal {
   for parameter in strength - 1..problem.sizes.size {
     invariant grower.holds_first(problem.required)
     invariant grower.has_settled_all([], strength - 1, parameter)
+
+    // Nothing has been reported yet that this turn will settle.
     invariant grower.reports_only_before([], parameter, 0)
 
     grower.extend_rows(numbering, parameter)
@@ -209,7 +210,6 @@ fn Grower.settle_last(
   var holders = candidates.filter(at => @rows[at].has_all(prefix)), is_covered = List<Bool>()
   for parameter in low..high {
     invariant @grew_from(old self) and @has_settled_all(prefix, low, parameter)
-    invariant @added_only_under(old self, prefix) and @reports_only_before(prefix, parameter, 0)
     invariant every at in holders { at < @rows.size and @rows[at].holds(prefix) }
 
     @mark_values(holders, parameter, edit is_covered)

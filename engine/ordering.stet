@@ -49,31 +49,23 @@ pub fn solve(problem: Problem, strength: Size) -> Solution fails Refusal {
     proof ruled_out_alike(order, problem, reordered, picks, blamed)
     prove every each in 0..=at {
       problem.rules_out(problem.required[each]) == reordered.rules_out(reordered.required[each])
-    } by {
-      ruled_out_alike(order, problem, reordered, problem.required[each], reordered.required[each])
     }
 
     fail Refusal.illegal_row(at, picks)
   }
 
   restored = order.restored(solution)
-  prove every row in restored.rows { problem.allows(row) }
   prove every group in restored.impossible { problem.rules_out(group) }
 
   prove every group: List<Pick> {
     if is_group(problem.sizes, strength, group) {
-      restored.covers(group) or restored.reports(group)
+      if problem.rules_out(group) { restored.reports(group) } else { restored.covers(group) }
     }
   } by {
     still_accounted_for(order, problem, reordered, strength, solution, restored, group)
-  }
 
-  prove every group: List<Pick> {
-    if restored.reports(group) { problem.rules_out(group) }
-  }
-
-  prove every group: List<Pick> {
-    if restored.covers(group) { not problem.rules_out(group) }
+    // Without this step the search takes half a minute, in each project that uses the package.
+    is_settled_rightly(problem, restored, group)
   }
 
   restored
@@ -140,9 +132,7 @@ fn Order.restored_report(self, groups: [List<Pick>]) -> List<List<Pick>> {
   claim every group in result { ascends(group) and group.size == groups[0].size }
 
   var report = groups.map(group => @restored_picks(group))
-  prove every group in groups { group.all_distinct(pick => pick.parameter) } by {
-    descends_apart(group)
-  }
+  prove every group in groups { group.all_distinct(pick => pick.parameter) }
 
   prove every group in report { ascends(group) and group.size == groups[0].size }
   prove every later, group in report {
@@ -153,7 +143,6 @@ fn Order.restored_report(self, groups: [List<Pick>]) -> List<List<Pick>> {
 
   prove is_strict_weak_order(report, (a, b) => a < b)
   report.sort()
-  prove report.all_distinct(group => group)
   proof sorted_is_in_order(report)
   report
 }

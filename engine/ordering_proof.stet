@@ -160,9 +160,12 @@ proof fn still_accounted_for(
   }
 }
 
-proof fn descends_apart(picks: [Pick]) {
-  require descends(picks)
-  claim picks.all_distinct(pick => pick.parameter)
+// A group that's in a legal row isn't impossible, and one that's reported is.
+proof fn is_settled_rightly(problem: Problem, solution: Solution, group: [Pick]) {
+  require every row in solution.rows { problem.allows(row) }
+  require every reported in solution.impossible { problem.rules_out(reported) }
+  claim if solution.covers(group) { not problem.rules_out(group) }
+  claim if solution.reports(group) { problem.rules_out(group) }
 }
 
 // The grower has only one way to list a group.
@@ -171,7 +174,6 @@ proof fn listed_alike(order: Order, group: [Pick], a: [Pick], b: [Pick]) {
   claim if order.same_group(group, a) and order.same_group(group, b) { a == b }
 
   if order.same_group(group, a) and order.same_group(group, b) {
-    prove same_picks(a, b)
     same_members_sorted(a, b, (x, y) => x.parameter > y.parameter)
   }
 }

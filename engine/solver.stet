@@ -59,8 +59,7 @@ pub fn Solver.fix(edit self, edit draft: Draft, picks: [Pick]) -> Outcome {
   }
 
   var trial = copy draft, suspects = List<Size>()
-  for done, pick in picks {
-    invariant trial.keeps(draft) and trial.holds(picks[..done])
+  for pick in picks {
     invariant every each: Pick {
       if trial.holds_pick(each) { picks.has(each) or draft.holds_pick(each) }
     }

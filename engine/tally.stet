@@ -36,11 +36,12 @@ pub fn Numbering.new(sizes: [Size], strength: Size) -> Numbering? {
     var row: List<Size> = [0]
     for parameter in 0..sizes.size - (strength - picks) {
       invariant row.size == parameter + 1
+
+      // Each count is the number of groups of that size among the first parameters.
       invariant every end, count in row { count == group_count(sizes[..end], picks) }
 
+      // So if this one is too large, the number of whole groups is too.
       proof parts_are_fewer(sizes, strength, parameter + 1, picks)
-      prove group_count(sizes[..parameter + 1], picks)
-        == row[parameter] + sizes[parameter] * counts[picks - 1][parameter]
       with_parameter = try sizes[parameter].checked_mul(counts[picks - 1][parameter])
       row.push(try Size.of(try with_parameter.checked_add(row[parameter])))
     }

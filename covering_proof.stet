@@ -139,6 +139,7 @@ proof fn is_accounted_for(
   table: Table,
   group: List<Choice>,
 ) {
+  require group.size <= Size.max_items()
   require model.same_table(solution, table), model.is_group(strength, group)
   require every picks: List<Pick> {
     if is_group(model.problem.sizes, strength, picks) {

@@ -49,6 +49,9 @@ pub fn solve(problem: Problem, strength: Size) -> Solution fails Refusal {
     proof ruled_out_alike(order, problem, reordered, picks, blamed)
     prove every each in 0..=at {
       problem.rules_out(problem.required[each]) == reordered.rules_out(reordered.required[each])
+    } by {
+      // The required rows keep their positions, so the first illegal one is the same.
+      ruled_out_alike(order, problem, reordered, problem.required[each], reordered.required[each])
     }
 
     fail Refusal.illegal_row(at, picks)
@@ -64,7 +67,7 @@ pub fn solve(problem: Problem, strength: Size) -> Solution fails Refusal {
   } by {
     still_accounted_for(order, problem, reordered, strength, solution, restored, group)
 
-    // Without this step the search takes half a minute, in each project that uses the package.
+    // It's in a row or reported, and this says which.
     is_settled_rightly(problem, restored, group)
   }
 

@@ -135,7 +135,7 @@ proof fn still_accounted_for(
   group: List<Pick>,
 ) {
   require order.same_problem(problem, moved), order.same_solution(restored, solution)
-  require is_group(problem.sizes, strength, group)
+  require group.size <= Size.max_items(), is_group(problem.sizes, strength, group)
   require every each: List<Pick> {
     if is_falling_group(moved.sizes, strength, each) {
       solution.impossible.has(each) or solution.covers(each)

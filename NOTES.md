@@ -14,9 +14,11 @@
 
 ## Other rules
 - A row that's required twice is in the table twice. The generator adds no row that's already there.
+- A strength that's out of range is refused before too many groups are, and those before an illegal required row.
 - If several required rows are illegal, the refusal names the first. Its conflict may not be the smallest.
 - The same choice may be repeated in an exclusion or a required row, and counts once.
 - The choices in a row or a group are in the order that their parameters were added. Impossible groups are sorted by parameter and then value, choice by choice, in the order that those were given.
 - Only groups of exactly the strength are reported, so a value that's impossible by itself shows up in every group that has it.
-- Parameters with equally many values take their turns in the order that they were added. A row gets the value that adds the most groups, and a tie goes to the value that's been used least, and then to the earliest.
+- Parameters with equally many values take their turns in the order that they were added. A row gets the legal value that adds the most groups, if any adds one. A tie goes to the value that's been used least, counting all the required rows, and then to the earliest.
+- A group that's still missing after that goes in the first row that can legally take it, or else in a new row.
 - A cell that no group needs gets the parameter's first value, unless the exclusions led the search to another.

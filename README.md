@@ -72,15 +72,25 @@ The table is grown one parameter at a time (the IPOG algorithm), beginning with 
 
 ## What's proved
 
-The engine works on numbered parameters and values. For any table that it returns (`solve` in engine/ordering.stet), it's proved that:
+The claims are on the public calls in covering.stet, in terms of the names and labels that you gave. For any table that `generate` returns, it's proved that:
 - Every row has one value for each parameter, and breaks no exclusion.
 - Every group that some legal row could have is in a row of the table.
-- Every other group is reported, and nothing is reported that a legal row could have.
-- The table begins with the required rows, so an illegal one never gets a table.
+- Every other group is reported. The report has nothing else, has each group once, and follows the order in which the parameters and values were given.
+- The table begins with the required rows, in their order.
 
-It's also proved that a required row is only refused as illegal if it is, and that the search never loops forever. The compiler checks that `generate` reads no clock, random numbers or anything else outside the model, so the same input gives the same table.
+It's also proved that:
+- `generate` never loops forever, and refuses a model exactly when the strength is out of range, there are more than 2^56 groups, or a required row is illegal. For an illegal row it names the first, and a part of it that no legal row has.
+- `exclude` and `require_row` record just the choices that they were given, and adding a parameter records just its name and labels. Each is refused exactly in the cases that are listed above, and then changes nothing.
+- `set_to` makes the model's choice for a value, and `value_in` gets that value back from any row of the model.
 
-These are only tested, mostly against a list of every possible row of small random models:
-- turning your names and values into those numbers and back (covering.stet), and the other refusals
-- that each impossible group is reported once and in order, with nothing else among them
-- that the tables are small, and that the engine doesn't panic. Indexes and arithmetic that aren't proved safe are checked at run time.
+The compiler checks that `generate` reads no clock, random numbers or anything else outside the model, so the same input gives the same table.
+
+The proofs stop here:
+- **They're about calls that don't panic.** Indexes and arithmetic that aren't proved safe are checked at run time, and it's only tested that those checks pass. A model far below the limit on groups can still run out of memory. The search also recurses once for each parameter that it changes, so a chain of exclusions through 150,000 parameters runs out of stack, though one through 50,000 doesn't.
+- **Calls that take or return your own values are proved for Int, with the labels that it prints.** Those are `add_parameter`, `add_labeled_parameter`, `set_to`, `value_in` and `find_in`. The same code is only tested with other types and label functions.
+- **The claims count groups by a formula** (engine/counting.stet). That it gives the size of a list of every group is only tested.
+
+These are only tested:
+- the rules in NOTES.md for turns, ties and cells that no group needs, against a plain version of the algorithm on small random models. If an exclusion names an unneeded cell's parameter, that test accepts any legal value there.
+- that the tables are small, and that the generator adds no row that's already there
+- which refusal a mistake in a parameter, an exclusion or a required row gets, and how refusals, rows and groups print

@@ -143,6 +143,24 @@ test "a mistake is refused, and leaves the model as it was" {
   expect model.generate() == switches(2).generate()
 }
 
+test "a row or a group has just its own choices" {
+  row = switches(2).generate().rows[1]
+  expect row.has(Choice("s0", "1")) and row.has(Choice("s1", "0"))
+  expect not row.has(Choice("s0", "0")) and not row.has(Choice("s2", "0"))
+}
+
+test "a refusal to generate a table or read a row says why" {
+  expect message(() => _ = switches(2).generate(3))
+    == "the strength is 3, but has to be from 1 to the number of parameters"
+  expect message(() => _ = switches(100).generate(50))
+    == "there are too many groups of that strength to count"
+
+  var other = Model.new()
+  s0 = other.add_parameter("s0", [7])
+  expect message(() => _ = s0.value_in(switches(2).generate().rows[0]))
+    == "the row has no value of the parameter s0"
+}
+
 test "a strength has to be from 1 to the number of parameters" {
   strength = each(Int.min_value(), 0, 4, Int.max_value())
   expect switches(3).generate(strength) fails Refusal.strength_out_of_range(strength)

@@ -31,6 +31,7 @@ pub fn Solver.new(take problem: Problem) -> Solver {
 // Returns a legal row with nothing fixed, or none if the exclusions leave no legal row.
 pub fn Solver.blank_draft(edit self) -> Draft? {
   require every size in @problem.sizes { size > 0 }
+  claim never panics
   claim @problem == old @problem
   claim if result is some(draft) {
     draft.is_legal(@problem) and not draft.is_fixed.has(true)
@@ -47,7 +48,12 @@ pub fn Solver.blank_draft(edit self) -> Draft? {
 // Fixes the picks in a legal draft, and changes its other free values to keep it legal. After a
 // conflict the draft is as it was, and each pick that's blamed was either given or already fixed.
 pub fn Solver.fix(edit self, edit draft: Draft, picks: [Pick]) -> Outcome {
+  require every pick in picks {
+    pick.parameter < @problem.sizes.size and pick.value < @problem.sizes[pick.parameter]
+  }
+
   proved require draft.is_legal(@problem)
+  claim never panics
   claim @problem == old @problem
   claim match result {
     :solved => draft.is_legal(@problem) and draft.keeps(old draft) and draft.holds(picks)

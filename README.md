@@ -86,7 +86,7 @@ It's also proved that:
 The compiler checks that `generate` reads no clock, random numbers or anything else outside the model, so the same input gives the same table.
 
 The proofs stop here:
-- **They're about calls that don't panic.** Indexes and arithmetic that aren't proved safe are checked at run time, and it's only tested that those checks pass. A model far below the limit on groups can still run out of memory. The search also recurses once for each parameter that it changes, so a chain of exclusions through 150,000 parameters runs out of stack, though one through 50,000 doesn't.
+- **They're about calls that don't panic.** The search for a legal row is proved never to panic or run out of stack, however long a chain of exclusions is. Elsewhere, indexes and arithmetic that aren't proved safe are checked at run time, and it's only tested that those checks pass. A model far below the limit on groups can still run out of memory.
 - **Calls that take or return your own values are proved for Int, with the labels that it prints.** Those are `add_parameter`, `add_labeled_parameter`, `set_to`, `value_in` and `find_in`. The same code is only tested with other types and label functions.
 - **The claims count groups by a formula** (engine/counting.stet). That it gives the size of a list of every group is only tested.
 

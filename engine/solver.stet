@@ -6,13 +6,19 @@
 
 import ./bans { Bans }
 import ./draft { Draft }
-import ./problem { Pick, Problem, is_row, shows }
+import ./problem { Pick, Problem, has_picks, is_row, shows }
+import ./trail { Step, Trail }
 
 // Larger conflicts are so many that checking them was measured to cost more than it saved.
 const max_learned_size = 2
 
 // A conflict holds picks that no legal row has all of.
 pub type Outcome = solved | conflict(List<Pick>)
+
+data Conflict { picks: List<Pick> }
+
+// What a search does next: it ends, retreats from the ban at a position, or decides a parameter.
+type Move = finish | retreat(Size) | decide(Size)
 
 // The bans are the exclusions, and then the conflicts that were learned from them.
 pub type Solver { pub readonly problem: Problem, bans: Bans }
@@ -40,9 +46,8 @@ pub fn Solver.blank_draft(edit self) -> Draft? {
   }
 
   width = @problem.sizes.size
-  var draft = Draft { values: List.filled(width, Size(0)), is_fixed: List.filled(width, false) }
-  broken = @bans.broken_among(draft.values, List.filled_by(@bans.all.size, at => Size(at)))
-  if @repair(edit draft, broken) is :solved { draft } else { none }
+  draft = Draft { values: List.filled(width, Size(0)), is_fixed: List.filled(width, false) }
+  @repaired(draft, List.filled_by(@bans.all.size, at => Size(at))) catch _ { none }
 }
 
 // Fixes the picks in a legal draft, and changes its other free values to keep it legal. After a
@@ -70,112 +75,178 @@ pub fn Solver.fix(edit self, edit draft: Draft, picks: [Pick]) -> Outcome {
       if trial.holds_pick(each) { picks.has(each) or draft.holds_pick(each) }
     }
 
-    invariant has_every_broken(@problem, trial.values, suspects)
+    invariant @has_every_broken(trial.values, suspects)
 
     current = Pick { parameter: pick.parameter, value: trial.values[pick.parameter] }
     if current != pick {
       if trial.is_fixed[pick.parameter] { return :conflict([current, pick]) }
       trial.values[pick.parameter] = pick.value
-      suspects.extend(@bans.mentions[pick.parameter][pick.value])
+      suspects.append(@bans.broken_with(trial.values, pick))
     }
 
     trial.is_fixed[pick.parameter] = true
   }
 
-  outcome = @repair(edit trial, @bans.broken_among(trial.values, suspects))
-  if outcome is :solved { draft = trial }
-  outcome
+  draft = @repaired(trial, suspects) catch conflict { return :conflict(conflict.picks) }
+  :solved
 }
 
-// Changes free values until the draft is legal, given the positions of bans that it breaks.
-fn Solver.repair(edit self, edit draft: Draft, broken: [Size]) -> Outcome {
+// Changes free values until the draft is legal, given the positions of bans that it may break.
+fn Solver.repaired(edit self, take draft: Draft, take newest: List<Size>) -> Draft fails Conflict {
   proved require is_row(@problem.sizes, draft.values) and draft.is_fixed.size == draft.values.size
-  proved require has_every_broken(@problem, draft.values, broken)
-  claim @problem == old @problem and draft.is_fixed == old draft.is_fixed
-  claim match result {
-    :solved => draft.is_legal(@problem) and draft.keeps(old draft)
-    :conflict(blamed) => draft == old draft and draft.holds(blamed) and @problem.rules_out(blamed)
+  proved require @has_every_broken(draft.values, newest)
+  claim @problem == old @problem
+  claim if succeeds {
+    result.is_legal(@problem) and result.keeps(old draft) and result.is_fixed == old draft.is_fixed
   }
 
+  claim if fails Conflict { picks } { (old draft).holds(picks) and @problem.rules_out(picks) }
   claim terminates
-  decreases draft.is_fixed.count(is_fixed => not is_fixed)
 
-  if broken.is_empty() { return :solved }
-  if broken.first_where(at => draft.has_all(@bans.all[at])) is some(at) {
-    return :conflict(@bans.all[at])
-  }
+  var trail = Trail(draft, proof_only(@problem)), suspects = List<Size>()
+  loop {
+    invariant @problem == old @problem and trail.problem == @problem and trail.start == old draft
+    invariant @has_every_broken(trail.draft.values, suspects + newest)
+    decreases trail.work_left()
 
-  parameter = @tightest_parameter(draft, broken)
-  original = draft.values[parameter]
-  var blamed = List<Pick>()
-  values = @values_to_try(draft, parameter)
-  for tried, value in values {
-    invariant @problem == old @problem and draft == old draft and draft.holds(blamed)
-    invariant every row: List<Size> {
-      if @problem.allows(row) and shows(row, blamed) { not values[..tried].has(row[parameter]) }
+    // A dead end goes last, where it's seen before any more is decided.
+    suspects.extend(newest)
+    if newest.first_where(at => trail.draft.has_all(@bans.all[at])) is some(at) {
+      suspects.push(at)
     }
 
-    draft.values[parameter] = value
-    draft.is_fixed[parameter] = true
-    var now_broken = @bans.broken_among(draft.values, broken)
-    now_broken.append(@bans.broken_among(draft.values, @bans.mentions[parameter][value]))
+    step = match @next_move(trail.draft, edit suspects) {
+      :finish => return trail.finish()
+      :retreat(at) => @back_up(edit trail, @bans.all[at])
+      :decide(parameter) => Step { parameter, untried: @values_to_try(trail.draft, parameter) }
+    }
 
-    // allow(deep-input): each level fixes another parameter.
-    outcome = @repair(edit draft, now_broken)
-    draft.is_fixed[parameter] = false
-    :conflict(picks) = outcome else return :solved
-    draft.values[parameter] = original
+    pick = trail.push(step)
+    newest = @bans.broken_with(trail.draft.values, pick)
+  }
+}
+
+// Undoes steps as far as the last one that's to blame for the conflict and has another value to
+// try, and returns that step.
+fn Solver.back_up(edit self, edit trail: Trail, take conflict: List<Pick>) -> Step fails Conflict {
+  proved require trail.problem == @problem
+  proved require trail.draft.holds(conflict) and @problem.rules_out(conflict)
+  claim @problem == old @problem and trail.problem == @problem and trail.start == old trail.start
+  claim @bans.all.size >= old @bans.all.size
+  claim trail.draft.values == old trail.draft.values
+  claim if succeeds {
+    trail.can_take(result) and trail.work_with(result) <= (old trail).work_put_off()
+  }
+
+  claim if fails Conflict { picks } { trail.start.holds(picks) and @problem.rules_out(picks) }
+  claim never panics
+  claim terminates
+
+  loop {
+    invariant @problem == old @problem
+      and trail.problem == @problem
+      and trail.start == old trail.start
+    invariant trail.draft.values == old trail.draft.values
+    invariant trail.draft.holds(conflict) and @problem.rules_out(conflict)
+    invariant trail.work_put_off() <= (old trail).work_put_off()
+    decreases trail.depth()
+
+    var step = trail.pop() else fail Conflict { picks: conflict }
 
     // If this parameter isn't to blame, its other values would fail in the same way.
-    if picks.all(pick => pick.parameter != parameter) { return :conflict(picks) }
-    blamed.append(picks.filter(pick => pick.parameter != parameter and not blamed.has(pick)))
-  }
+    if conflict.all(pick => pick.parameter != step.parameter) { continue }
+    step.blamed.append(
+      conflict.filter(pick => pick.parameter != step.parameter and not step.blamed.has(pick))
+    )
 
-  if blamed.size <= max_learned_size { @bans.add(blamed) }
-  :conflict(blamed)
+    if not step.untried.is_empty() { return step }
+    if step.blamed.size <= max_learned_size { @bans.add(step.blamed) }
+    conflict = step.blamed
+  }
 }
 
-// Chooses the free parameter to decide next. One with few values left fails soonest, if it fails.
-fn Solver.tightest_parameter(self, draft: Draft, broken: [Size]) -> Size {
-  claim result < draft.is_fixed.size and not draft.is_fixed[result]
+// Looks at the suspects, and drops those that aren't broken. Of their free parameters it
+// chooses the one with the fewest values left, which fails soonest if it fails.
+fn Solver.next_move(self, draft: Draft, edit suspects: List<Size>) -> Move {
+  proved require is_row(@problem.sizes, draft.values) and draft.is_fixed.size == draft.values.size
+  proved require @has_every_broken(draft.values, suspects)
+  claim @has_every_broken(draft.values, suspects)
+  claim match result {
+    :finish => draft.is_legal(@problem)
+    :retreat(at) => at < @bans.all.size and draft.holds(@bans.all[at])
+    :decide(parameter) => parameter < draft.is_fixed.size and not draft.is_fixed[parameter]
+  }
 
-  var free = List<Size>()
-  for at in broken {
-    for pick in @bans.all[at] {
-      if not draft.is_fixed[pick.parameter] { free.push_unique(pick.parameter) }
+  claim never panics
+
+  var move = Move.finish, fewest = Int.max_value(), broken = List<Size>(), seen = List<Size>()
+  loop {
+    invariant @has_every_broken(draft.values, suspects + broken)
+    invariant match move {
+      :finish => broken.is_empty() and seen.is_empty() and fewest == Int.max_value()
+      :retreat(_) => false
+      :decide(parameter) => parameter < draft.is_fixed.size and not draft.is_fixed[parameter]
+    }
+
+    decreases suspects.size
+
+    at = suspects.pop() else break
+    if broken.has(at) or not has_picks(draft.values, @bans.all[at]) { continue }
+    broken.push(at)
+    if draft.has_all(@bans.all[at]) {
+      move = :retreat(at)
+      break
+    }
+
+    for done, pick in @bans.all[at] {
+      invariant match move {
+        :finish =>
+          seen.is_empty() and fewest == Int.max_value() and draft.holds(@bans.all[at][..done])
+        :retreat(_) => false
+        :decide(parameter) => parameter < draft.is_fixed.size and not draft.is_fixed[parameter]
+      }
+
+      if draft.is_fixed[pick.parameter] or seen.has(pick.parameter) { continue }
+      seen.push(pick.parameter)
+      left = @values_left(draft, pick.parameter)
+      if left < fewest {
+        move = :decide(pick.parameter)
+        fewest = left
+      }
     }
   }
 
-  free.min_by(parameter => @values_left(draft, parameter))
-    else panic("a broken ban that isn't wholly fixed has a free parameter")
+  suspects.append(broken.reversed())
+  move
 }
 
 // Counts the values of a free parameter that wouldn't be a dead end at once.
-fn Solver.values_left(self, draft: Draft, parameter: Size) -> Int {
-  @bans.mentions[parameter].count(mentions => {
-    not mentions.any(
-      at => @bans.all[at].all(pick => pick.parameter == parameter or draft.has(pick))
-    )
-  })
+fn Solver.values_left(self, draft: Draft, parameter: Size) -> Size {
+  var count: Size = 0
+  for value in 0..@problem.sizes[parameter] {
+    if @bans.count_with(Pick { parameter, value }, pick => draft.has(pick)) == 0 { count += 1 }
+  }
+
+  count
 }
 
-// Returns all of a parameter's values, beginning with those that would break the fewest bans.
+// Returns all of a parameter's values, ending with the first of those that would break the fewest
+// bans.
 fn Solver.values_to_try(self, draft: Draft, parameter: Size) -> List<Size> {
-  claim parameter < @problem.sizes.size
+  proved require parameter < @problem.sizes.size and draft.values.size == @problem.sizes.size
+  claim never panics
   claim every value: Size { result.has(value) == (value < @problem.sizes[parameter]) }
 
-  costs = @bans.mentions[parameter].map(mentions => mentions.count(at => {
-    @bans.all[at].all(
-      pick => pick.parameter == parameter or draft.values[pick.parameter] == pick.value
-    )
-  }))
+  costs = List.filled_by(@problem.sizes[parameter], value => {
+    @bans.count_with(Pick { parameter, value }, pick => draft.values[pick.parameter] == pick.value)
+  })
 
-  List.filled_by(costs.size, value => Size(value)).sorted_by(value => costs[value])
+  List.filled_by(costs.size, value => Size(value)).sorted_by(value => costs[value]).reversed()
 }
 
-// The positions include every exclusion that the row breaks.
-spec fn has_every_broken(problem: Problem, row: [Size], positions: [Size]) -> Bool {
-  every at, exclusion in problem.exclusions {
+// The positions are of bans, and include every exclusion that the row breaks.
+spec fn Solver.has_every_broken(self, row: [Size], positions: [Size]) -> Bool {
+  (every at in positions { at < @bans.all.size }) and every at, exclusion in @problem.exclusions {
     if shows(row, exclusion) {
       any each in positions { each == at }
     }

@@ -2,13 +2,14 @@
 // runs this.
 
 import covering { Choice, Combination, Model, Table }
+import random
 import tasks
 
 fn check(is_right: Bool, rule: Str) {
   if not is_right { panic("broken: {rule}") }
 }
 
-// The models here take about a second each, so this leaves room for a much slower machine.
+// The models here take a second or two each, so this leaves room for a much slower machine.
 fn generate_quickly(model: Model) -> Table {
   limits = tasks.Limits { cpu: :total(20s) }
   tasks.isolated(limits: limits, () => model.generate()) catch tasks.StopReport(report) {
@@ -53,7 +54,56 @@ fn check_master_switch() {
   check(table.impossible.size == count * 3 + count * (count - 1) * 2, "n/a is all or nothing")
 }
 
+// Each feature needs `count` earlier ones, which are among the first or the last `reach` of them.
+table Shape | features: Size | count: Size | reach: Size | is_from_first: Bool {
+  hubs      | 900            | 2           | 3           | true
+  tree      | 900            | 1           | 900         | true
+  web       | 280            | 3           | 280         | true
+  strands   | 240            | 1           | 2           | false
+  chain     | 200            | 1           | 1           | false
+}
+
+// Features that need others only ever force values, so they have to be quick in any shape, and in
+// whatever order the features and their values are given.
+fn check_needs(shape: Shape, seed: Int) {
+  var rng = random.new(seed), model = Model.new()
+  var order = List.filled_by(shape.features, at => at)
+  if seed % 2 == 1 { rng.shuffle(edit order) }
+  for at in order {
+    var labels: List<Text> = ["off", "on"]
+    if seed % 2 == 1 { rng.shuffle(edit labels) }
+    _ = model.add_parameter("p{at}", labels)
+  }
+
+  // This has all that each feature needs, however indirectly.
+  var needs: List<Set<Int>> = [Set()]
+  for at in 1..shape.features {
+    var all_needed = Set<Int>()
+    for _ in 0..shape.count {
+      offset = rng.below(min(at, shape.reach))
+      needed = if shape.is_from_first { offset } else { at - 1 - offset }
+      model.exclude([on(at), off(needed)])
+      all_needed.add(needed)
+      all_needed.add_all(needs[needed])
+    }
+
+    needs.push(all_needed)
+  }
+
+  reported = Set.of(generate_quickly(model).impossible.map(group => group.choices))
+  check(reported.size == needs.sum(each => each.size), "only unmet needs are reported")
+  for at, all_needed in needs {
+    for needed in all_needed {
+      is_reported = reported.has([on(at), off(needed)]) or reported.has([off(needed), on(at)])
+      check(is_reported, "every unmet need is reported")
+    }
+  }
+}
+
 fn main() {
   check_long_chain()
   check_master_switch()
+  for shape in Shape.all {
+    for seed in 0..2 { check_needs(shape, seed) }
+  }
 }

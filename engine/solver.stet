@@ -12,6 +12,10 @@ import ./trail { Step, Trail }
 // Larger conflicts are so many that checking them was measured to cost more than it saved.
 const max_learned_size = 2
 
+// A step chooses among the parameters of this many broken bans. One switch can break hundreds, and
+// comparing them all at every step was measured to take minutes.
+const max_bans_compared = 32
+
 // A conflict holds picks that no legal row has all of.
 pub type Outcome = solved | conflict(List<Pick>)
 
@@ -142,6 +146,7 @@ fn Solver.back_up(edit self, edit trail: Trail, take conflict: List<Pick>) -> St
   claim never panics
   claim terminates
 
+  var is_from_deeper = false
   loop {
     invariant @problem == old @problem
       and trail.problem == @problem
@@ -159,13 +164,17 @@ fn Solver.back_up(edit self, edit trail: Trail, take conflict: List<Pick>) -> St
       conflict.filter(pick => pick.parameter != step.parameter and not step.blamed.has(pick))
     )
 
+    if is_from_deeper { step.has_failed_deeper = true }
     if not step.untried.is_empty() { return step }
-    if step.blamed.size <= max_learned_size { @bans.add(step.blamed) }
+
+    // A conflict that one step finds is cheaper to find again than to check at every step.
+    if step.has_failed_deeper and step.blamed.size <= max_learned_size { @bans.add(step.blamed) }
     conflict = step.blamed
+    is_from_deeper = true
   }
 }
 
-// Looks at the suspects, and drops those that aren't broken. Of their free parameters it
+// Looks at the last suspects, and drops those that aren't broken. Of their free parameters it
 // chooses the one with the fewest values left, which fails soonest if it fails.
 fn Solver.next_move(self, draft: Draft, edit suspects: List<Size>) -> Move {
   proved require is_row(@problem.sizes, draft.values) and draft.is_fixed.size == draft.values.size
@@ -180,7 +189,9 @@ fn Solver.next_move(self, draft: Draft, edit suspects: List<Size>) -> Move {
   claim never panics
 
   var move = Move.finish, fewest = Int.max_value(), broken = List<Size>(), seen = List<Size>()
-  loop {
+
+  // A parameter with one value left is forced, so nothing is gained by looking further.
+  while fewest > 1 and broken.size < max_bans_compared {
     invariant @has_every_broken(draft.values, suspects + broken)
     invariant match move {
       :finish => broken.is_empty() and seen.is_empty() and fewest == Int.max_value()

@@ -12,6 +12,9 @@ pub data Step {
   // The next value to try is the last.
   untried: List<Size>,
   blamed: List<Pick> = [],
+
+  // Whether some value only failed after further steps.
+  has_failed_deeper: Bool = false,
 }
 
 pub type Trail {

@@ -1,5 +1,5 @@
 // Large models that need an optimized build, with its speed and its smaller stack. test/stress.sh
-// runs this.
+// and slow/dependent.sh run this.
 
 import covering { Choice, Combination, Model, Table }
 import random
@@ -9,9 +9,9 @@ fn check(is_right: Bool, rule: Str) {
   if not is_right { panic("broken: {rule}") }
 }
 
-// The models here take a second or two each, so this leaves room for a much slower machine.
-fn generate_quickly(model: Model) -> Table {
-  limits = tasks.Limits { cpu: :total(20s) }
+// Most models here take a second or two, so the default leaves room for a much slower machine.
+fn generate_quickly(model: Model, limit: Duration = 20s) -> Table {
+  limits = tasks.Limits { cpu: :total(limit) }
   tasks.isolated(limits: limits, () => model.generate()) catch tasks.StopReport(report) {
     panic("no table: {report}")
   }
@@ -100,7 +100,31 @@ fn check_needs(shape: Shape, seed: Int) {
   }
 }
 
+// Each of the devices can only be had from the sellers that are listed for it.
+fn check_dependent(sellers_of: [List<Int>], seller_count: Size) {
+  var model = Model.new()
+  device = model.add_parameter("device", List.filled_by(sellers_of.size, at => at))
+  seller = model.add_parameter("seller", List.filled_by(seller_count, at => at))
+  _ = model.add_parameter("network", ["wifi", "4g", "5g", "none"])
+  _ = model.add_parameter("dark", [false, true])
+  for at, sellers in sellers_of {
+    for other in 0..seller_count {
+      if not sellers.has(other) { model.exclude([device.set_to(at), seller.set_to(other)]) }
+    }
+  }
+
+  rows = generate_quickly(model, 60s).rows
+  pairs = Set.of(rows.map(row => (device.value_in(row), seller.value_in(row))))
+  check(pairs.all(pair => sellers_of[pair.0].has(pair.1)), "no row breaks an exclusion")
+  check(pairs.size == sellers_of.sum(sellers => sellers.size), "every feasible pair appears")
+}
+
 fn main() {
+  if Env.args().any(arg => arg == "dependent") {
+    check_dependent(List.filled_by(2000, at => [at / 10].list()), 200)
+    return
+  }
+
   check_long_chain()
   check_master_switch()
   for shape in Shape.all {

@@ -119,9 +119,19 @@ fn check_dependent(sellers_of: [List<Int>], seller_count: Size) {
   check(pairs.size == sellers_of.sum(sellers => sellers.size), "every feasible pair appears")
 }
 
+// However about 300,000 pairs are split between devices and sellers, and whichever few are allowed.
+fn check_drawn_dependent(seed: Int) {
+  var rng = random.new(seed)
+  seller_count = Size(150 + rng.below(1500))
+  sellers = List.filled_by(seller_count, at => at)
+  sellers_of = List.filled_by(300_000 / seller_count, _ => rng.sample(sellers, Size(rng.below(4))))
+  check_dependent(sellers_of, seller_count)
+}
+
 fn main() {
   if Env.args().any(arg => arg == "dependent") {
     check_dependent(List.filled_by(2000, at => [at / 10].list()), 200)
+    for seed in 0..3 { check_drawn_dependent(seed) }
     return
   }
 

@@ -34,6 +34,7 @@ pub fn Solver.new(take problem: Problem) -> Solver {
 
   var bans = Bans(problem.sizes)
   for exclusion in problem.exclusions { bans.add(exclusion) }
+  bans.sort()
 
   Solver { problem, bans }
 }
@@ -233,12 +234,29 @@ fn Solver.next_move(self, draft: Draft, edit suspects: List<Size>) -> Move {
 
 // Counts the values of a free parameter that wouldn't be a dead end at once.
 fn Solver.values_left(self, draft: Draft, parameter: Size) -> Size {
+  proved require is_row(@problem.sizes, draft.values) and draft.is_fixed.size == draft.values.size
+  proved require parameter < @problem.sizes.size
+
   var count: Size = 0
   for value in 0..@problem.sizes[parameter] {
-    if @bans.count_with(Pick { parameter, value }, pick => draft.has(pick)) == 0 { count += 1 }
+    if not @is_dead_end(draft, Pick { parameter, value }) { count += 1 }
   }
 
   count
+}
+
+// Whether the pick would break a ban whose other picks are all fixed.
+fn Solver.is_dead_end(self, draft: Draft, pick: Pick) -> Bool {
+  proved require is_row(@problem.sizes, draft.values) and draft.is_fixed.size == draft.values.size
+  proved require pick.parameter < @problem.sizes.size
+    and pick.value < @problem.sizes[pick.parameter]
+  claim never panics
+
+  for at in @bans.broken_with(draft.values, pick) {
+    if @bans.all[at].all(other => other == pick or draft.has(other)) { return true }
+  }
+
+  false
 }
 
 // Returns all of a parameter's values, ending with the first of those that would break the fewest
@@ -249,7 +267,7 @@ fn Solver.values_to_try(self, draft: Draft, parameter: Size) -> List<Size> {
   claim every value: Size { result.has(value) == (value < @problem.sizes[parameter]) }
 
   costs = List.filled_by(@problem.sizes[parameter], value => {
-    @bans.count_with(Pick { parameter, value }, pick => draft.values[pick.parameter] == pick.value)
+    @bans.broken_with(draft.values, Pick { parameter, value }).size
   })
 
   List.filled_by(costs.size, value => Size(value)).sorted_by(value => costs[value]).reversed()

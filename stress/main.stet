@@ -10,9 +10,9 @@ fn check(is_right: Bool, rule: Str) {
 }
 
 // Most models here take a second or two, so the default leaves room for a much slower machine.
-fn generate_quickly(model: Model, limit: Duration = 20s) -> Table {
+fn generate_quickly(model: Model, limit: Duration = 20s, strength: Int = 2) -> Table {
   limits = tasks.Limits { cpu: :total(limit) }
-  tasks.isolated(limits: limits, () => model.generate()) catch tasks.StopReport(report) {
+  tasks.isolated(limits: limits, () => model.generate(strength)) catch tasks.StopReport(report) {
     panic("no table: {report}")
   }
 }
@@ -36,6 +36,29 @@ fn check_long_chain() {
   }
 
   panic("an illegal row was accepted")
+}
+
+// Nearly all of a large table is excluded in one mode, so each exclusion has the same choice.
+// They're given from the last values to the first.
+fn check_shared_choice() {
+  count = 700
+  var model = Model.new()
+  mode = model.add_parameter("mode", ["mirror", "free"])
+  source = model.add_parameter("source", List.filled_by(count, at => at))
+  target = model.add_parameter("target", List.filled_by(count, at => at))
+  falling = List.filled_by(count, at => count - 1 - at)
+  for from in falling {
+    for to in falling {
+      if from != to {
+        model.exclude([mode.set_to("mirror"), source.set_to(from), target.set_to(to)])
+      }
+    }
+  }
+
+  rows = generate_quickly(model, strength: 1).rows
+  mirrors = rows.filter(row => mode.value_in(row) == "mirror")
+  check(not mirrors.is_empty(), "every feasible value appears")
+  check(mirrors.all(row => source.value_in(row) == target.value_in(row)), "no exclusion is broken")
 }
 
 // The options don't apply exactly when their feature is off.
@@ -136,6 +159,7 @@ fn main() {
   }
 
   check_long_chain()
+  check_shared_choice()
   check_master_switch()
   for shape in Shape.all {
     for seed in 0..2 { check_needs(shape, seed) }

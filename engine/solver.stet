@@ -2,7 +2,8 @@
 //
 // The search starts from a row that's nearly legal, and only changes parameters of the exclusions
 // that it breaks. Each dead end names the picks that caused it, so the search jumps back over the
-// choices that had nothing to do with it. The smallest such conflicts are kept for later searches.
+// choices that had nothing to do with it. Small conflicts that took several steps to find are kept
+// for later searches.
 
 import ./bans { Bans }
 import ./draft { Draft }

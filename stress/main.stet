@@ -1,5 +1,5 @@
 // Large models that need an optimized build, with its speed and its smaller stack. test/stress.sh
-// and slow/dependent.sh run this.
+// runs this.
 
 import covering { Choice, Combination, Model, Table }
 import random
@@ -9,9 +9,9 @@ fn check(is_right: Bool, rule: Str) {
   if not is_right { panic("broken: {rule}") }
 }
 
-// Most models here take a second or two, so the default leaves room for a much slower machine.
-fn generate_quickly(model: Model, limit: Duration = 20s, strength: Int = 2) -> Table {
-  limits = tasks.Limits { cpu: :total(limit) }
+// The models here take two seconds at most, so the limit leaves room for a much slower machine.
+fn generate_quickly(model: Model, strength: Int = 2) -> Table {
+  limits = tasks.Limits { cpu: :total(20s) }
   tasks.isolated(limits: limits, () => model.generate(strength)) catch tasks.StopReport(report) {
     panic("no table: {report}")
   }
@@ -136,7 +136,7 @@ fn check_dependent(sellers_of: [List<Int>], seller_count: Size) {
     }
   }
 
-  rows = generate_quickly(model, 60s).rows
+  rows = generate_quickly(model).rows
   pairs = Set.of(rows.map(row => (device.value_in(row), seller.value_in(row))))
   check(pairs.all(pair => sellers_of[pair.0].has(pair.1)), "no row breaks an exclusion")
   check(pairs.size == sellers_of.sum(sellers => sellers.size), "every feasible pair appears")
@@ -152,16 +152,13 @@ fn check_drawn_dependent(seed: Int) {
 }
 
 fn main() {
-  if Env.args().any(arg => arg == "dependent") {
-    check_dependent(List.filled_by(2000, at => [at / 10].list()), 200)
-    for seed in 0..3 { check_drawn_dependent(seed) }
-    return
-  }
-
   check_long_chain()
   check_shared_choice()
   check_master_switch()
   for shape in Shape.all {
     for seed in 0..2 { check_needs(shape, seed) }
   }
+
+  check_dependent(List.filled_by(2000, at => [at / 10].list()), 200)
+  for seed in 0..3 { check_drawn_dependent(seed) }
 }

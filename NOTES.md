@@ -3,6 +3,7 @@
 ## Open questions
 - **Should exclusions that leave no legal row at all be refused?** SPEC.md only refuses an illegal required row, so today the answer is a table with no rows, in which every group is reported as impossible.
 - **May a required row leave parameters out?** SPEC.md doesn't say. Today it may, and the generator fills in the rest. It's illegal if no way of filling it in is legal.
+- **Should a model that's too large or too slow be refused?** SPEC.md sets no limit. Today only more than 2^56 groups are, so a smaller model can run out of memory, and tangled exclusions can run for hours.
 
 ## Rules that must always hold
 1. No row breaks an exclusion, and every row has one value for each parameter.

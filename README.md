@@ -70,6 +70,13 @@ The table is grown one parameter at a time (the IPOG algorithm), beginning with 
 | 100 | 2 | 2 | 380, of three choices each | 56 | 3 |
 | 3 | 1,000 | 2 | 1,000 | 1,160,703 | 6 |
 
+Exclusions that force values cost more than random ones. At strength 2, each of these takes a second or two (stress/main.stet):
+- one switch that turns 250 options off
+- 2,000 devices that each have one of 200 sellers, which is 398,000 exclusions
+- 280 features that each need three others, or a chain of 200 that each need the one before
+
+With 1,000 features, the last two take minutes.
+
 ## What's proved
 
 The claims are on the public calls in covering.stet, in terms of the names and labels that you gave. For any table that `generate` returns, it's proved that:
@@ -93,4 +100,5 @@ The proofs stop here:
 These are only tested:
 - the rules in NOTES.md for turns, ties and cells that no group needs, against a plain version of the algorithm on small random models. If an exclusion names an unneeded cell's parameter, that test accepts any legal value there.
 - that the tables are small, and that the generator adds no row that's already there
+- that the three kinds of model that force values, above, take under 20 seconds at those sizes
 - which refusal a mistake in a parameter, an exclusion or a required row gets, and how refusals, rows and groups print

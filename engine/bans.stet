@@ -89,8 +89,6 @@ pub fn Bans.broken_with(self, row: [Size], pick: Pick) -> List<Size> {
   mentions = @mentions[pick.parameter][pick.value]
   var broken = List<Size>(), place = 0
   while place < mentions.size {
-    invariant 0 <= place <= mentions.size
-    invariant every at in broken { at < @all.size and would_break(row, pick, @all[at]) }
     invariant every each in mentions[..place] {
       if would_break(row, pick, @all[each.at]) { broken.has(each.at) }
     }

@@ -81,6 +81,7 @@ pub fn Solver.fix(edit self, edit draft: Draft, picks: [Pick]) -> Outcome {
       if trial.holds_pick(each) { picks.has(each) or draft.holds_pick(each) }
     }
 
+    // The draft was legal, so only a ban that has a changed value can be broken.
     invariant @has_every_broken(trial.values, suspects)
 
     current = Pick { parameter: pick.parameter, value: trial.values[pick.parameter] }
@@ -150,10 +151,6 @@ fn Solver.back_up(edit self, edit trail: Trail, take conflict: List<Pick>) -> St
 
   var is_from_deeper = false
   loop {
-    invariant @problem == old @problem
-      and trail.problem == @problem
-      and trail.start == old trail.start
-    invariant trail.draft.values == old trail.draft.values
     invariant trail.draft.holds(conflict) and @problem.rules_out(conflict)
     invariant trail.work_put_off() <= (old trail).work_put_off()
     decreases trail.depth()
@@ -194,6 +191,7 @@ fn Solver.next_move(self, draft: Draft, edit suspects: List<Size>) -> Move {
 
   // A parameter with one value left is forced, so nothing is gained by looking further.
   while fewest > 1 and broken.size < max_bans_compared {
+    // No broken exclusion is dropped, so the draft is legal if both lists end up empty.
     invariant @has_every_broken(draft.values, suspects + broken)
     invariant match move {
       :finish => broken.is_empty() and seen.is_empty() and fewest == Int.max_value()

@@ -75,7 +75,7 @@ Exclusions that force values cost more than random ones. At strength 2, each of 
 - 2,000 devices that each have one of 200 sellers, which is 398,000 exclusions
 - 280 features that each need three others, or a chain of 200 that each need the one before
 
-With 1,000 features, the last two take minutes.
+With 1,000 features that need each other in those ways, expect minutes or more.
 
 ## What's proved
 

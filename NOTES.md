@@ -1,25 +1,31 @@
 # Notes
 
 ## Open questions
-- **Should exclusions that leave no legal row at all be refused?** SPEC.md only refuses an illegal required row, so today the answer is a table with no rows, in which every group is reported as impossible.
-- **May a required row leave parameters out?** SPEC.md doesn't say. Today it may, and the generator fills in the rest. It's illegal if no way of filling it in is legal.
-- **Should a model that's too large or too slow be refused?** SPEC.md sets no limit. Today only more than 2^56 groups are, so a smaller model can run out of memory, and tangled exclusions can run for hours.
+None.
 
 ## Rules that must always hold
-1. No row breaks an exclusion, and every row has one value for each parameter.
+A row is legal if it breaks no exclusion, need or count, in whatever order those and the required rows were given.
+
+1. Every row is legal, even in a cell that no group needs, and has one value for each parameter.
 2. Every group of values that could appear in a legal row does appear in some row.
 3. A group is reported as impossible exactly when no legal row could have it, however indirect the reason.
 4. Every row that I require is in the table.
 5. If a row that I require is illegal, I get a refusal and no table. A legal one is never refused.
 6. The same input gives the same table.
+7. A need or a count forbids just the rows that it says. I get the same report, and the same required row is refused, as if I'd excluded each of those rows myself.
+8. A count doesn't cost time or memory by the number of exclusions that it stands for.
 
 ## Other rules
+- A row meets a condition if it has one of the listed values for each parameter that the list names. A row that meets a need's first condition has to meet its second. One that meets a count's condition has to have from the least to the most of the counted choices.
+- A rule is refused when it's added for the first of these that applies: a choice that the model doesn't have (looking at its lists in the order of the arguments), nothing needed or counted, a negative least, a most below the least, or a least above the number of counted parameters.
+- A rule's refusal has a type of its own, so a program that matches every case of `Refusal` still builds.
+- No message blames the exclusions alone for what a rule may have caused. If no row is legal, a refusal says just that, even in a model without rules.
 - A row that's required twice is in the table twice. The generator adds no row that's already there.
 - A strength that's out of range is refused before too many groups are, and those before an illegal required row.
 - If several required rows are illegal, the refusal names the first. Its conflict may not be the smallest.
-- The same choice may be repeated in an exclusion or a required row, and counts once.
+- The same choice may be repeated in any list, and counts once.
 - The choices in a row or a group are in the order that their parameters were added. Impossible groups are sorted by parameter and then value, choice by choice, in the order that those were given.
 - Only groups of exactly the strength are reported, so a value that's impossible by itself shows up in every group that has it.
 - Parameters with equally many values take their turns in the order that they were added. A row gets the legal value that adds the most groups, if any adds one. A tie goes to the value that's been used least, counting all the required rows, and then to the earliest.
 - A group that's still missing after that goes in the first row that can legally take it, or else in a new row.
-- A cell that no group needs gets the parameter's first value, unless the exclusions led the search to another.
+- A cell that no group needs gets the parameter's first value, unless an exclusion or a rule led the search to another.

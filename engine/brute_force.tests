@@ -3,6 +3,7 @@
 
 import random
 import ./problem { Pick, Problem }
+import ./rule { Rule, Term }
 
 // Returns up to six parameters of up to four values, with anything from no exclusions to so many
 // that no row is legal.
@@ -21,6 +22,46 @@ pub fn random_picks(edit rng: random.Rng, sizes: [Size], count: Size) -> List<Pi
   rng.shuffle(edit picks)
   picks.truncate(count)
   picks
+}
+
+// Returns a need or a count, whose two lists may share parameters.
+pub fn random_rule(edit rng: random.Rng, sizes: [Size]) -> Rule {
+  condition = random_terms(edit rng, sizes, Size(rng.below(3)))
+  counted = random_terms(edit rng, sizes, Size(1 + rng.below(6)))
+  least = Size(rng.below(counted.size + 1))
+  Rule { condition, counted, least, most: least + rng.below(3) }
+}
+
+// Each term has anything from one of its parameter's values to all of them.
+fn random_terms(edit rng: random.Rng, sizes: [Size], count: Size) -> List<Term> {
+  random_picks(edit rng, sizes, count).map(pick => {
+    values = Set.of(List.filled_by(rng.below(4), _ => Size(rng.below(sizes[pick.parameter]))))
+    Term {
+      parameter: pick.parameter,
+      values: if values.is_empty() { :one(pick.value) } else { :several(Frozen.of(values)) },
+    }
+  })
+}
+
+pub fn meets_all(row: [Size], terms: [Term]) -> Bool { hits(row, terms) == terms.size }
+
+pub fn follows(row: [Size], rule: Rule) -> Bool {
+  not meets_all(row, rule.condition) or rule.least <= hits(row, rule.counted) <= rule.most
+}
+
+fn hits(row: [Size], terms: [Term]) -> Int {
+  terms.count(term => {
+    listed: List<Size> = match term.values {
+      :one(value) => [value]
+      :several(values) => values.value.keys()
+    }
+
+    if term.is_negated {
+      not listed.has(row[term.parameter])
+    } else {
+      listed.has(row[term.parameter])
+    }
+  })
 }
 
 pub fn contains(row: [Size], picks: [Pick]) -> Bool {

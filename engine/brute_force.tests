@@ -16,6 +16,14 @@ pub fn random_problem(edit rng: random.Rng) -> Problem {
   Problem { sizes, exclusions }
 }
 
+// The same, with fewer exclusions, and up to four rules.
+pub fn random_problem_with_rules(edit rng: random.Rng) -> Problem {
+  var problem = random_problem(edit rng)
+  problem.exclusions.truncate(rng.below(5))
+  problem.rules = List.filled_by(1 + rng.below(4), _ => random_rule(edit rng, problem.sizes))
+  problem
+}
+
 // Returns picks for that many different parameters, or for all of them if there are fewer.
 pub fn random_picks(edit rng: random.Rng, sizes: [Size], count: Size) -> List<Pick> {
   var picks = List.filled_by(sizes.size, at => Pick { parameter: at, value: rng.below(sizes[at]) })
@@ -74,7 +82,9 @@ pub fn legal_rows(problem: Problem) -> List<List<Size>> {
     rows = rows.flat_map(row => List.filled_by(size, value => row + [Size(value)]))
   }
 
-  rows.filter(row => not problem.exclusions.any(exclusion => contains(row, exclusion)))
+  rows
+    .filter(row => not problem.exclusions.any(exclusion => contains(row, exclusion)))
+    .filter(row => problem.rules.all(rule => follows(row, rule)))
 }
 
 // Returns the groups that a row has, each from its highest parameter down.

@@ -14,7 +14,7 @@ pub fn Draft.has_all(self, picks: [Pick]) -> Bool {
   picks.all(pick => @has(pick))
 }
 
-// Whether the pick agrees with what's fixed. An exclusion may still rule it out.
+// Whether the pick agrees with what's fixed. An exclusion or a rule may still rule it out.
 pub fn Draft.has_room_for(self, pick: Pick) -> Bool {
   not @is_fixed[pick.parameter] or @values[pick.parameter] == pick.value
 }

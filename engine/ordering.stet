@@ -6,6 +6,7 @@ part ordering_proof
 import ./counting { has_too_many_groups, order_is_ignored }
 import ./grower { Refusal, Solution, descends, is_falling_group }
 import ./problem { Pick, Problem, are_in_order, ascends, comes_before, is_group, same_picks, shows }
+import ./rule { Rule, Term }
 
 pub fn solve(problem: Problem, strength: Size) -> Solution fails Refusal {
   require 1 <= strength <= problem.sizes.size
@@ -45,7 +46,9 @@ pub fn solve(problem: Problem, strength: Size) -> Solution fails Refusal {
   reordered = order.reordered(problem)
   proof order_is_ignored(reordered.sizes, problem.sizes, strength)
   solution = grower.grow(reordered, strength) catch :illegal_row(at, blamed) {
-    picks = order.restored_picks(blamed)
+    // A rule that has a parameter in both of its lists may blame it twice.
+    var picks = order.restored_picks(blamed)
+    picks.dedup()
     proof ruled_out_alike(order, problem, reordered, picks, blamed)
     prove every each in 0..=at {
       problem.rules_out(problem.required[each]) == reordered.rules_out(reordered.required[each])
@@ -104,8 +107,21 @@ fn Order.reordered(self, problem: Problem) -> Problem {
   Problem {
     sizes: @parameters.map(parameter => problem.sizes[parameter]),
     exclusions: problem.exclusions.map(picks => @reordered_picks(picks)),
+    rules: problem.rules.map(rule => @reordered_rule(rule)),
     required: problem.required.map(picks => @reordered_picks(picks)),
   }
+}
+
+fn Order.reordered_rule(self, rule: Rule) -> Rule {
+  Rule {
+    ..rule,
+    condition: @reordered_terms(rule.condition),
+    counted: @reordered_terms(rule.counted),
+  }
+}
+
+fn Order.reordered_terms(self, terms: [Term]) -> List<Term> {
+  terms.map(term => Term { ..term, parameter: @turns[term.parameter] })
 }
 
 fn Order.reordered_picks(self, picks: [Pick]) -> List<Pick> {

@@ -1,5 +1,7 @@
 import random
-import ./brute_force { contains, groups_of, legal_rows, random_picks, random_problem }
+import ./brute_force {
+  contains, groups_of, legal_rows, random_picks, random_problem, random_problem_with_rules,
+}
 import ./plain_grower { needed_cells }
 
 test "the answer is in the problem's own numbering" (seed: u32) {
@@ -24,17 +26,21 @@ test "the answer is in the problem's own numbering" (seed: u32) {
 
 // The seeds are fixed, so that even a quick run has enough ties to show a change in the rules.
 test "each cell gets the value that the rules for turns, ties and unneeded cells give it" {
-  expect_plain_growth(each(0..600))
+  expect_plain_growth(each(0..600), random_problem)
+}
+
+test "needs and counts change none of those rules" {
+  expect_plain_growth(each(0..300), random_problem_with_rules)
 }
 
 test "a group isn't placed again if a row got it while an earlier group was placed" {
   // This is the first seed for which placing it again would change the table.
-  expect_plain_growth(7764)
+  expect_plain_growth(7764, random_problem)
 }
 
-fn expect_plain_growth(seed: Int) {
+fn expect_plain_growth(seed: Int, draw: fn(edit random.Rng) -> Problem) {
   var rng = random.new(seed)
-  var problem = random_problem(edit rng)
+  var problem = draw(edit rng)
   strength = Size(1 + rng.below(min(problem.sizes.size, 3)))
   legal = legal_rows(problem)
   for _ in 0..rng.below(5) {
@@ -46,8 +52,9 @@ fn expect_plain_growth(seed: Int) {
   needed = needed_cells(problem, strength)
   expect rows.size == needed.size
   for at, row in rows {
-    expect contains(row, needed[at])
+    expect legal.has(row) and contains(row, needed[at])
     for parameter, value in row {
+      if problem.rules.any(rule => rule.names(parameter)) { continue }
       if not names([needed[at]] + problem.exclusions, parameter) { expect value == 0 }
     }
   }

@@ -1,6 +1,8 @@
 // The problem as the engine sees it, with parameters and their values numbered from 0. A row is a
 // list with one value for each parameter.
 
+import ./rule { Rule }
+
 // One parameter, set to one of its values.
 pub data Pick { parameter: Size, value: Size }
 
@@ -11,6 +13,7 @@ Pick is Ordered
 pub data Problem {
   sizes: List<Size>,
   exclusions: List<List<Pick>>,
+  rules: List<Rule> = [],
   required: List<List<Pick>> = [],
 }
 
@@ -34,7 +37,9 @@ pub spec fn shows(row: [Size], picks: [Pick]) -> Bool {
 }
 
 pub spec fn Problem.allows(self, row: [Size]) -> Bool {
-  is_row(@sizes, row) and every exclusion in @exclusions { not shows(row, exclusion) }
+  is_row(@sizes, row)
+    and (every exclusion in @exclusions { not shows(row, exclusion) })
+    and every rule in @rules { rule.allows(row) }
 }
 
 // No legal row has all of these picks.

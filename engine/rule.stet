@@ -12,7 +12,7 @@ pub type Values = one(Size) | several(Frozen<Set<Size>>)
 // A row that meets all of the condition's terms has to meet from least to most of the counted ones.
 // A need is a rule whose least is all of them. Neither list names a parameter twice.
 pub data Rule { condition: List<Term>, counted: List<Term>, least: Size, most: Int }
-  where least <= most and least <= counted.size
+  where counted.size > 0 and least <= counted.size and least <= most
 
 pub fn Term.admits(self, value: Size) -> Bool {
   is_listed = match @values {

@@ -1,13 +1,15 @@
 // Decides whether some picks can be part of a legal row, by looking for such a row.
 //
 // The search starts from a row that's nearly legal, and only changes parameters of the exclusions
-// that it breaks. Each dead end names the picks that caused it, so the search jumps back over the
-// choices that had nothing to do with it. Small conflicts that took several steps to find are kept
-// for later searches.
+// and rules that it breaks. Each dead end names the picks that caused it, so the search jumps back
+// over the choices that had nothing to do with it. Small conflicts that took several steps to find
+// are kept for later searches.
 
 import ./bans { Bans }
 import ./draft { Draft }
 import ./problem { Pick, Problem, has_picks, is_row, shows }
+import ./rule { Term }
+import ./rulebook { Rulebook }
 import ./trail { Step, Trail }
 
 // Larger conflicts are so many that checking them was measured to cost more than it saved.
@@ -22,11 +24,11 @@ pub type Outcome = solved | conflict(List<Pick>)
 
 data Conflict { picks: List<Pick> }
 
-// What a search does next: it ends, retreats from the ban at a position, or decides a parameter.
-type Move = finish | retreat(Size) | decide(Size)
+// What a search does next: it ends, retreats from a conflict, or decides a parameter.
+type Move = finish | retreat(List<Pick>) | decide(Size)
 
 // The bans are the exclusions, and then the conflicts that were learned from them.
-pub type Solver { pub readonly problem: Problem, bans: Bans }
+pub type Solver { pub readonly problem: Problem, bans: Bans, rules: Rulebook }
   claim @bans.fits(@problem.sizes) and @problem.exclusions.is_prefix_of(@bans.all)
   claim every ban in @bans.all { @problem.rules_out(ban) }
 
@@ -37,10 +39,13 @@ pub fn Solver.new(take problem: Problem) -> Solver {
   for exclusion in problem.exclusions { bans.add(exclusion) }
   bans.sort()
 
-  Solver { problem, bans }
+  var rules = Rulebook(problem.sizes)
+  for rule in problem.rules { rules.add(rule) }
+
+  Solver { problem, bans, rules }
 }
 
-// Returns a legal row with nothing fixed, or none if the exclusions leave no legal row.
+// Returns a legal row with nothing fixed, or none if no row is legal.
 pub fn Solver.blank_draft(edit self) -> Draft? {
   require every size in @problem.sizes { size > 0 }
   claim never panics
@@ -53,7 +58,9 @@ pub fn Solver.blank_draft(edit self) -> Draft? {
 
   width = @problem.sizes.size
   draft = Draft { values: List.filled(width, Size(0)), is_fixed: List.filled(width, false) }
-  @repaired(draft, List.filled_by(@bans.all.size, at => Size(at))) catch _ { none }
+  every_ban = List.filled_by(@bans.all.size, at => Size(at))
+  every_rule = List.filled_by(@rules.all.size, at => Size(at))
+  @repaired(draft, every_ban, every_rule) catch _ { none }
 }
 
 // Fixes the picks in a legal draft, and changes its other free values to keep it legal. After a
@@ -75,13 +82,13 @@ pub fn Solver.fix(edit self, edit draft: Draft, picks: [Pick]) -> Outcome {
     }
   }
 
-  var trial = copy draft, suspects = List<Size>()
+  var trial = copy draft, suspects = List<Size>(), suspect_rules = List<Size>()
   for pick in picks {
     invariant every each: Pick {
       if trial.holds_pick(each) { picks.has(each) or draft.holds_pick(each) }
     }
 
-    // The draft was legal, so only a ban that has a changed value can be broken.
+    // The draft was legal, so only a ban or a rule that has a changed value can be broken.
     invariant @has_every_broken(trial.values, suspects)
 
     current = Pick { parameter: pick.parameter, value: trial.values[pick.parameter] }
@@ -89,17 +96,27 @@ pub fn Solver.fix(edit self, edit draft: Draft, picks: [Pick]) -> Outcome {
       if trial.is_fixed[pick.parameter] { return :conflict([current, pick]) }
       trial.values[pick.parameter] = pick.value
       suspects.append(@bans.broken_with(trial.values, pick))
+      suspect_rules.append(@rules.suspects_with(trial.values, pick))
     }
 
     trial.is_fixed[pick.parameter] = true
   }
 
-  draft = @repaired(trial, suspects) catch conflict { return :conflict(conflict.picks) }
+  draft = @repaired(trial, suspects, suspect_rules) catch conflict {
+    return :conflict(conflict.picks)
+  }
+
   :solved
 }
 
-// Changes free values until the draft is legal, given the positions of bans that it may break.
-fn Solver.repaired(edit self, take draft: Draft, take newest: List<Size>) -> Draft fails Conflict {
+// Changes free values until the draft is legal, given the positions of bans and rules that it may
+// break.
+fn Solver.repaired(
+  edit self,
+  take draft: Draft,
+  take newest: List<Size>,
+  take newest_rules: List<Size>,
+) -> Draft fails Conflict {
   proved require is_row(@problem.sizes, draft.values) and draft.is_fixed.size == draft.values.size
   proved require @has_every_broken(draft.values, newest)
   claim @problem == old @problem
@@ -110,7 +127,9 @@ fn Solver.repaired(edit self, take draft: Draft, take newest: List<Size>) -> Dra
   claim if fails Conflict { picks } { (old draft).holds(picks) and @problem.rules_out(picks) }
   claim terminates
 
-  var trail = Trail(draft, proof_only(@problem)), suspects = List<Size>()
+  var trail = Trail(draft, proof_only(@problem))
+  var suspects = List<Size>()
+  var suspect_rules = List<Size>()
   loop {
     invariant @problem == old @problem and trail.problem == @problem and trail.start == old draft
     invariant @has_every_broken(trail.draft.values, suspects + newest)
@@ -122,15 +141,35 @@ fn Solver.repaired(edit self, take draft: Draft, take newest: List<Size>) -> Dra
       suspects.push(at)
     }
 
-    step = match @next_move(trail.draft, edit suspects) {
+    var move = @next_move(trail.draft, edit suspects)
+    if @rules.tightest_breach(trail.draft, edit suspect_rules, newest_rules) is some(breach) {
+      move = move.with_breach(trail.draft, breach)
+    }
+
+    step = match take move {
       :finish => return trail.finish()
-      :retreat(at) => @back_up(edit trail, @bans.all[at])
+      :retreat(conflict) => @back_up(edit trail, conflict)
       :decide(parameter) => Step { parameter, untried: @values_to_try(trail.draft, parameter) }
     }
 
     pick = trail.push(step)
     newest = @bans.broken_with(trail.draft.values, pick)
+    newest_rules = @rules.suspects_with(trail.draft.values, pick)
   }
+}
+
+// Returns the move to make if a rule is broken too. A dead end comes first, and then a broken ban,
+// since that usually leaves less choice than a count does.
+fn Move.with_breach(take self, draft: Draft, breach: [Term]) -> Move {
+  if self is :retreat(_) { return self }
+  if breach.first_where(term => not draft.is_fixed[term.parameter]) is some(free) {
+    return if self is :finish { :decide(free.parameter) } else { self }
+  }
+
+  :retreat(breach.map(term => Pick {
+    parameter: term.parameter,
+    value: draft.values[term.parameter],
+  }))
 }
 
 // Undoes steps as far as the last one that's to blame for the conflict and has another value to
@@ -181,7 +220,7 @@ fn Solver.next_move(self, draft: Draft, edit suspects: List<Size>) -> Move {
   claim @has_every_broken(draft.values, suspects)
   claim match result {
     :finish => draft.is_legal(@problem)
-    :retreat(at) => at < @bans.all.size and draft.holds(@bans.all[at])
+    :retreat(conflict) => draft.holds(conflict) and @problem.rules_out(conflict)
     :decide(parameter) => parameter < draft.is_fixed.size and not draft.is_fixed[parameter]
   }
 
@@ -205,7 +244,7 @@ fn Solver.next_move(self, draft: Draft, edit suspects: List<Size>) -> Move {
     if broken.has(at) or not has_picks(draft.values, @bans.all[at]) { continue }
     broken.push(at)
     if draft.has_all(@bans.all[at]) {
-      move = :retreat(at)
+      move = :retreat(@bans.all[at])
       break
     }
 
@@ -259,14 +298,15 @@ fn Solver.is_dead_end(self, draft: Draft, pick: Pick) -> Bool {
 }
 
 // Returns all of a parameter's values, ending with the first of those that would break the fewest
-// bans.
+// bans, and come closest to following the rules.
 fn Solver.values_to_try(self, draft: Draft, parameter: Size) -> List<Size> {
   proved require parameter < @problem.sizes.size and draft.values.size == @problem.sizes.size
   claim never panics
   claim every value: Size { result.has(value) == (value < @problem.sizes[parameter]) }
 
   costs = List.filled_by(@problem.sizes[parameter], value => {
-    @bans.broken_with(draft.values, Pick { parameter, value }).size
+    pick = Pick { parameter, value }
+    @bans.broken_with(draft.values, pick).size + @rules.excess_with(draft.values, pick)
   })
 
   List.filled_by(costs.size, value => Size(value)).sorted_by(value => costs[value]).reversed()

@@ -1,11 +1,23 @@
 import random
-import ./brute_force { contains, legal_rows, random_picks, random_problem }
+import ./brute_force {
+  contains, legal_rows, random_picks, random_problem, random_problem_with_rules,
+}
 
 fn pick(parameter: Size, value: Size) -> Pick { Pick { parameter, value } }
 
 test "picks are fixed exactly when some legal row has them" (seed: u32) {
   var rng = random.new(seed)
   problem = random_problem(edit rng)
+  expect_exact_fixes(edit rng, problem)
+}
+
+test "picks are fixed exactly when some row that follows the rules has them" (seed: u32) {
+  var rng = random.new(seed)
+  problem = random_problem_with_rules(edit rng)
+  expect_exact_fixes(edit rng, problem)
+}
+
+fn expect_exact_fixes(edit rng: random.Rng, problem: Problem) {
   legal = legal_rows(problem)
   var solver = Solver(problem)
   blank = solver.blank_draft()

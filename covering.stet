@@ -14,8 +14,9 @@ import ./engine/counting { has_too_many_groups }
 import ./engine/grower { Solution }
 import ./engine/ordering
 import ./engine/problem { Pick, Problem, are_in_order, ascends, is_group, same_picks, shows }
+import ./engine/rule { Rule, Term }
 
-// The parameters, exclusions and required rows that a table is generated from. A call that's
+// The parameters, exclusions, rules and required rows that a table is generated from. A call that's
 // refused leaves the model as it was.
 pub type Model {
   // For each parameter, its choices by their labels. Both are in the order that they were given.
@@ -23,8 +24,9 @@ pub type Model {
   choices: List<List<Choice>>,
   problem: Problem,
 
-  // Just what exclude and require_row were given. Only proofs read these, so they aren't stored.
+  // Just what the calls were given. Only proofs read these, so they aren't stored.
   exclusions: ProofOnly<List<List<Choice>>> = proof_only([]),
+  rules: ProofOnly<List<GivenRule>> = proof_only([]),
   required: ProofOnly<List<List<Choice>>> = proof_only([]),
 }
   // Each parameter has a name of its own, and as many values as the engine is told.
@@ -49,6 +51,10 @@ pub type Choice { text: Frozen<ChoiceText> }
 
 data ChoiceText { parameter: Text, label: Text }
 
+type GivenRule = need(Need)
+
+data Need { condition: List<Choice>, needed: List<Choice> }
+
 // A row or a group. Its choices are in the order that their parameters were added.
 pub data Combination { choices: List<Choice> }
 
@@ -72,12 +78,17 @@ pub type Refusal =
   | illegal_row(IllegalRow)
   | no_value_in_row(Text)
 
+// Why a rule wasn't added. These aren't cases of Refusal, since a program that matches all of those
+// would stop building.
+pub type RuleRefusal = unknown_choice(Choice) | nothing_needed
+
 // position counts the required rows from 0. The conflict is a part of that row that no legal row
 // has. It's empty if it was found that no row at all is legal.
 pub data IllegalRow { position: Size, conflict: Combination }
 
 pub fn Model.new() -> Model {
   claim result.choices.is_empty() and result.exclusions.is_empty() and result.required.is_empty()
+  claim result.rules.is_empty()
 
   Model { parameters: Map(), choices: [], problem: Problem { sizes: [], exclusions: [] } }
 }
@@ -150,6 +161,7 @@ pub fn Model.exclude(edit self, choices: [Choice]) fails Refusal {
     identical(self, old self)
   } else {
     @exclusions == old @exclusions + [choices]
+      and @rules == old @rules
       and @required == old @required
       and @choices == old @choices
   }
@@ -160,8 +172,32 @@ pub fn Model.exclude(edit self, choices: [Choice]) fails Refusal {
   @exclusions = proof_only(@exclusions + [choices])
 }
 
+// Rules out every row that meets the condition, but not what's needed. A row meets a list of
+// choices if it has one of the listed values for each parameter that the list names.
+pub fn Model.add_need(edit self, condition: [Choice], needed: [Choice]) fails RuleRefusal {
+  claim fails == (needed.is_empty() or not (old self).has_each(condition + needed))
+  claim if fails {
+    identical(self, old self)
+  } else {
+    @added_rule(old self, :need(Need { condition, needed }))
+  }
+
+  condition_terms = @terms_for(condition)
+  counted = @terms_for(needed)
+  if needed.is_empty() { fail :nothing_needed }
+
+  @problem.rules.push(Rule {
+    condition: condition_terms,
+    counted,
+    least: counted.size,
+    most: counted.size,
+  })
+
+  @rules = proof_only(@rules + [:need(Need { condition, needed })])
+}
+
 // Asks for a row that has all of these choices, and leaves its other parameters to the generator.
-// Whether it's legal is decided by generate, since more exclusions may follow.
+// Whether it's legal is decided by generate, since more exclusions and rules may follow.
 pub fn Model.require_row(edit self, choices: [Choice]) fails Refusal {
   claim fails == not (old self).could_combine(choices)
   claim if fails {
@@ -169,6 +205,7 @@ pub fn Model.require_row(edit self, choices: [Choice]) fails Refusal {
   } else {
     @required == old @required + [choices]
       and @exclusions == old @exclusions
+      and @rules == old @rules
       and @choices == old @choices
   }
 
@@ -290,6 +327,20 @@ fn Model.picks_for(self, choices: [Choice]) -> List<Pick> fails Refusal {
   picks.values()
 }
 
+// Returns one term for each parameter that the choices name, with the values that they list for it.
+fn Model.terms_for(self, choices: [Choice]) -> List<Term> fails RuleRefusal {
+  claim fails == not @has_each(choices)
+
+  var listed = Map<Size, Set<Size>>()
+  for choice in choices {
+    labels = @parameters.get(choice.parameter()) else fail :unknown_choice(choice)
+    pick = labels.get(choice.label()) else fail :unknown_choice(choice)
+    listed.get_or_insert(pick.parameter, Set()).add(pick.value)
+  }
+
+  listed.map((parameter, values) => Term.among(parameter, values))
+}
+
 fn Model.combination_of(self, picks: [Pick]) -> Combination {
   claim are_places(@choices, picks, result.choices)
 
@@ -364,12 +415,21 @@ pub Refusal is Shown {
       }
       :too_many_groups => "there are too many groups of that strength to count"
       :illegal_row(row) if row.conflict.choices.is_empty() => {
-        "required row {row.position} is illegal, since the exclusions leave no legal row"
+        "required row {row.position} is illegal, since no row at all is legal"
       }
       :illegal_row(row) => {
         "required row {row.position} is illegal, since no legal row has {row.conflict}"
       }
       :no_value_in_row(name) => "the row has no value of the parameter {name}"
+    }
+  }
+}
+
+pub RuleRefusal is Shown {
+  fn text(self) -> Text {
+    match self {
+      :unknown_choice(choice) => "the model has no {choice}"
+      :nothing_needed => "a need has to ask for at least one choice"
     }
   }
 }
@@ -391,6 +451,7 @@ spec fn Model.added(self, earlier: Model, name: Str, labels: [Text]) -> Bool {
   @choices.size == at + 1
     and earlier.choices.is_prefix_of(@choices)
     and @exclusions == earlier.exclusions
+    and @rules == earlier.rules
     and @required == earlier.required
     and @choices[at].size == labels.size
     and every value, choice in @choices[at] {
@@ -398,8 +459,20 @@ spec fn Model.added(self, earlier: Model, name: Str, labels: [Text]) -> Bool {
     }
 }
 
+// The earlier model has gained this rule, and nothing else.
+spec fn Model.added_rule(self, earlier: Model, rule: GivenRule) -> Bool {
+  @rules == earlier.rules + [rule]
+    and @choices == earlier.choices
+    and @exclusions == earlier.exclusions
+    and @required == earlier.required
+}
+
 spec fn Model.has(self, choice: Choice) -> Bool {
   any column in @choices { column.has(choice) }
+}
+
+spec fn Model.has_each(self, choices: [Choice]) -> Bool {
+  every choice in choices { @has(choice) }
 }
 
 // The model has all of these choices, and no two are different values of one parameter.
@@ -415,11 +488,25 @@ spec fn has_all(row: [Choice], choices: [Choice]) -> Bool {
   every choice in choices { row.has(choice) }
 }
 
-// The row has one value of each parameter, in their order, and breaks no exclusion.
+// For each parameter that the condition names, the row has one of the values that it lists.
+spec fn meets(row: [Choice], condition: [Choice]) -> Bool {
+  every named in condition {
+    any listed in condition { listed.parameter() == named.parameter() and row.has(listed) }
+  }
+}
+
+spec fn follows(row: [Choice], rule: GivenRule) -> Bool {
+  match rule {
+    :need(need) => if meets(row, need.condition) { meets(row, need.needed) }
+  }
+}
+
+// The row has one value of each parameter, in their order, and breaks no exclusion or rule.
 spec fn Model.allows(self, row: [Choice]) -> Bool {
   row.size == @choices.size
     and (every at, choice in row { @choices[at].has(choice) })
-    and every exclusion in @exclusions { not has_all(row, exclusion) }
+    and (every exclusion in @exclusions { not has_all(row, exclusion) })
+    and every rule in @rules { follows(row, rule) }
 }
 
 // No legal row has all of these choices.

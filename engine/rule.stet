@@ -14,6 +14,13 @@ pub type Values = one(Size) | several(Frozen<Set<Size>>)
 pub data Rule { condition: List<Term>, counted: List<Term>, least: Size, most: Int }
   where counted.size > 0 and least <= counted.size and least <= most
 
+pub fn Term.among(parameter: Size, values: Set<Size>) -> Term {
+  Term {
+    parameter,
+    values: if values.size == 1 { :one(values.key_at(0)) } else { :several(Frozen.of(values)) },
+  }
+}
+
 pub fn Term.admits(self, value: Size) -> Bool {
   is_listed = match @values {
     :one(only) => value == only

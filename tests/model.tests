@@ -124,7 +124,7 @@ test "an illegal required row is refused, even if the exclusions come later" {
 
   for label in ["0", "1"] { model.exclude([Choice("s3", label)]) }
   expect message(() => _ = model.generate())
-    == "required row 0 is illegal, since the exclusions leave no legal row"
+    == "required row 0 is illegal, since no row at all is legal"
 }
 
 test "a mistake is refused, and leaves the model as it was" {

@@ -51,9 +51,10 @@ pub type Choice { text: Frozen<ChoiceText> }
 
 data ChoiceText { parameter: Text, label: Text }
 
-type GivenRule = need(Need)
+type GivenRule = need(Need) | count(Count)
 
 data Need { condition: List<Choice>, needed: List<Choice> }
+data Count { counted: List<Choice>, least: Int, most: Int?, condition: List<Choice> }
 
 // A row or a group. Its choices are in the order that their parameters were added.
 pub data Combination { choices: List<Choice> }
@@ -80,7 +81,15 @@ pub type Refusal =
 
 // Why a rule wasn't added. These aren't cases of Refusal, since a program that matches all of those
 // would stop building.
-pub type RuleRefusal = unknown_choice(Choice) | nothing_needed
+pub type RuleRefusal =
+  | unknown_choice(Choice)
+  | nothing_needed
+  | nothing_counted
+  | negative_least(Int)
+
+  // These have the least, and then the most or the number of counted parameters.
+  | most_below_least(Int, Int)
+  | too_few_parameters(Int, Size)
 
 // position counts the required rows from 0. The conflict is a part of that row that no legal row
 // has. It's empty if it was found that no row at all is legal.
@@ -194,6 +203,45 @@ pub fn Model.add_need(edit self, condition: [Choice], needed: [Choice]) fails Ru
   })
 
   @rules = proof_only(@rules + [:need(Need { condition, needed })])
+}
+
+// Rules out every row that meets the condition, and has fewer than the least or more than the most
+// of the counted choices.
+pub fn Model.add_count(
+  edit self,
+  counted: [Choice],
+  least: Int = 0,
+  most: Int? = none,
+  condition: [Choice] = [],
+) fails RuleRefusal {
+  claim succeeds
+    == ((old self).has_each(counted + condition)
+      and not counted.is_empty()
+      and 0 <= least <= (old self).parameter_count(counted)
+      and least <= (most else least))
+  claim if fails {
+    identical(self, old self)
+  } else {
+    @added_rule(old self, :count(Count { counted, least, most, condition }))
+  }
+
+  counted_terms = @terms_for(counted)
+  condition_terms = @terms_for(condition)
+  if counted.is_empty() { fail :nothing_counted }
+  if least < 0 { fail :negative_least(least) }
+  if most is some(limit) and limit < least { fail :most_below_least(least, limit) }
+
+  // A row has only one value of each parameter, so none could reach this least.
+  if least > counted_terms.size { fail :too_few_parameters(least, counted_terms.size) }
+
+  @problem.rules.push(Rule {
+    condition: condition_terms,
+    counted: counted_terms,
+    least,
+    most: most else counted_terms.size,
+  })
+
+  @rules = proof_only(@rules + [:count(Count { counted, least, most, condition })])
 }
 
 // Asks for a row that has all of these choices, and leaves its other parameters to the generator.
@@ -430,6 +478,13 @@ pub RuleRefusal is Shown {
     match self {
       :unknown_choice(choice) => "the model has no {choice}"
       :nothing_needed => "a need has to ask for at least one choice"
+      :nothing_counted => "a count has to count at least one choice"
+      :negative_least(least) => "a count's least is {least}, but can't be negative"
+      :most_below_least(least, most) =>
+        "a count's most is {most}, which is below its least of {least}"
+      :too_few_parameters(least, count) => {
+        "a count's least is {least}, but it only counts {count.with_noun("parameter", "parameters")}"
+      }
     }
   }
 }
@@ -475,6 +530,11 @@ spec fn Model.has_each(self, choices: [Choice]) -> Bool {
   every choice in choices { @has(choice) }
 }
 
+// The number of different parameters that the choices name.
+spec fn Model.parameter_count(self, choices: [Choice]) -> Int {
+  @choices.count(column => any choice in choices { column.has(choice) })
+}
+
 // The model has all of these choices, and no two are different values of one parameter.
 spec fn Model.could_combine(self, choices: [Choice]) -> Bool {
   every a in choices {
@@ -498,6 +558,10 @@ spec fn meets(row: [Choice], condition: [Choice]) -> Bool {
 spec fn follows(row: [Choice], rule: GivenRule) -> Bool {
   match rule {
     :need(need) => if meets(row, need.condition) { meets(row, need.needed) }
+    :count(count) => {
+      hits = row.count(choice => count.counted.has(choice))
+      if meets(row, count.condition) { count.least <= hits and hits <= (count.most else hits) }
+    }
   }
 }
 

@@ -92,3 +92,104 @@ test "a mistake in a need is refused, and leaves the model as it was" {
 
   expect model.generate() == recipes().generate()
 }
+
+fn switches() -> Model { model_of(["a no yes", "b no yes", "c no yes", "d no yes"]) }
+
+fn yeses() -> List<Choice> { choices("a=yes b=yes c=yes d=yes") }
+
+fn yes_count(combination: Combination) -> Int {
+  combination.choices.count(choice => choice.label() == "yes")
+}
+
+test "a count includes both of its ends" {
+  var model = switches()
+  model.add_count(yeses(), least: 2, most: 2)
+  rows = model.generate(each(2, 3)).rows
+  expect rows.size == 6 and Set.of(rows).size == 6 and rows.all(row => yes_count(row) == 2)
+  expect model.generate().impossible.is_empty()
+
+  report = model.generate(3).impossible.map(group => yes_count(group))
+  expect report.sorted() == [0, 0, 0, 0, 3, 3, 3, 3]
+}
+
+test "a count that's added later fills in a required row, or refuses it" {
+  var model = switches()
+  model.require_row(choices("a=yes b=yes"))
+  model.add_count(yeses(), least: 2, most: 2)
+  expect "{model.generate().rows[0]}" == "a=yes, b=yes, c=no, d=no"
+
+  model.require_row(choices("a=no b=no c=no"))
+  expect message(() => _ = model.generate())
+    == "required row 1 is illegal, since no legal row has a=no, b=no, c=no"
+}
+
+fn mild_when_hot() -> Model {
+  var model = recipes()
+  doses = choices("salt=low salt=high sugar=low sugar=high salt=low")
+  model.add_count(doses, most: 1, condition: choices("heat=on"))
+  model
+}
+
+test "a count may have a condition, several values of a parameter, and a repeated choice" {
+  expect mild_when_hot().generate().impossible.is_empty()
+
+  table = mild_when_hot().generate(3)
+  expect table.rows.size == 14
+  expect texts(table.impossible) == [
+    "salt=low, sugar=low, heat=on",
+    "salt=low, sugar=high, heat=on",
+    "salt=high, sugar=low, heat=on",
+    "salt=high, sugar=high, heat=on",
+  ]
+}
+
+test "a mistake in a rule is refused, and leaves the earlier rules as they were" {
+  var model = mild_when_hot()
+  expect message(() => model.add_count(choices("salt=low salt=high"), least: 2))
+    == "a count's least is 2, but it only counts 1 parameter"
+  expect message(() => model.add_count(choices("salt=low sugar=low"), least: 2, most: 1))
+    == "a count's most is 1, which is below its least of 2"
+  expect message(() => model.add_count(choices("salt=low"), most: -1))
+    == "a count's most is -1, which is below its least of 0"
+  expect message(() => model.add_count(choices("salt=low"), least: -1))
+    == "a count's least is -1, but can't be negative"
+  expect message(() => model.add_count([], most: 1)) == "a count has to count at least one choice"
+  expect message(() => model.add_count(choices("salt=lots"))) == "the model has no salt=lots"
+  expect message(() => model.add_count(choices("salt=low"), condition: choices("oil=none")))
+    == "the model has no oil=none"
+  expect model.add_count(choices("salt=low"), least: Int.max_value()) fails :too_few_parameters(
+    _,
+    1,
+  )
+  expect model.add_need(choices("heat=on"), []) fails :nothing_needed
+  expect model.add_need(choices("heat=warm"), choices("salt=none")) fails :unknown_choice(_)
+
+  strength = each(2, 3)
+  expect model.generate(strength) == mild_when_hot().generate(strength)
+}
+
+test "a rule that rules out nothing is accepted" {
+  var model = mild_when_hot()
+  model.add_count(choices("salt=low"), most: each(5, Int.max_value()))
+  model.add_count(choices("sugar=low"))
+  model.add_need(choices("salt=low"), choices("heat=off heat=on"))
+  expect model.generate().impossible.is_empty()
+}
+
+test "counts that contradict each other leave no legal row, and the exclusions aren't blamed" {
+  var model = switches()
+  model.add_count(yeses(), least: 3)
+  model.add_count(yeses(), most: 2)
+  table = model.generate()
+  expect table.rows.is_empty() and table.impossible.size == 24
+
+  model.require_row(choices("a=yes"))
+  expect message(() => _ = model.generate())
+    == "required row 0 is illegal, since no row at all is legal"
+}
+
+test "exclusions and required rows still refuse two values of one parameter" {
+  var model = mild_when_hot()
+  expect model.exclude(choices("salt=low salt=high")) fails :two_values(_, _)
+  expect model.require_row(choices("salt=low salt=high")) fails :two_values(_, _)
+}

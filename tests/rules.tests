@@ -32,14 +32,17 @@ fn some_choices(edit rng: random.Rng, columns: [List<Choice>], count: Int) -> Li
   choices
 }
 
-test "a random model's table follows every rule" (seed: u32) {
-  var rng = random.new(seed), model = Model.new()
-  columns = List.filled_by(1 + rng.below(5), at => {
+fn add_parameters(edit rng: random.Rng, edit model: Model) -> List<List<Choice>> {
+  List.filled_by(1 + rng.below(5), at => {
     values = rng.sample([10, 20, 30, 40, 50], Size(1 + rng.below(4)))
     parameter = model.add_parameter("p{at}", values)
     values.map(value => parameter.set_to(value))
   })
+}
 
+test "a random model's table follows every rule" (seed: u32) {
+  var rng = random.new(seed), model = Model.new()
+  columns = add_parameters(edit rng, edit model)
   exclusions = List.filled_by(rng.below(8), _ => some_choices(edit rng, columns, 2 + rng.below(2)))
   required = List.filled_by(rng.below(3), _ => some_choices(edit rng, columns, rng.below(6)))
   for choices in exclusions { model.exclude(choices) }
@@ -67,4 +70,85 @@ test "a random model's table follows every rule" (seed: u32) {
   expect Set.of(table.impossible.map(group => group.choices)) == impossible
   expect table.impossible.size == impossible.size
   expect model.generate(strength) == table
+}
+
+// The choices may be repeated, and several may be for one parameter.
+fn any_choices(edit rng: random.Rng, columns: [List<Choice>], count: Int) -> List<Choice> {
+  every_choice = columns.flat_map(column => column)
+  List.filled_by(Size(count), _ => every_choice[rng.below(every_choice.size)])
+}
+
+fn meets(row: [Choice], condition: [Choice]) -> Bool {
+  row.all(own => condition.has(own) or condition.all(each => each.parameter() != own.parameter()))
+}
+
+// Adds a need, a count or an exclusion, and returns the rows that it forbids.
+fn add_any_rule(
+  edit rng: random.Rng,
+  edit model: Model,
+  columns: [List<Choice>],
+) -> List<List<Choice>> {
+  condition = any_choices(edit rng, columns, rng.below(4))
+  rows = every_row(columns)
+  match rng.below(5) {
+    0 => {
+      excluded = some_choices(edit rng, columns, 2)
+      model.exclude(excluded)
+      rows.filter(row => has_all(row, excluded))
+    }
+    1 | 2 => {
+      needed = any_choices(edit rng, columns, 1 + rng.below(4))
+      model.add_need(condition, needed)
+      rows.filter(row => meets(row, condition) and not meets(row, needed))
+    }
+    else => {
+      counted = any_choices(edit rng, columns, 1 + rng.below(9))
+      least = rng.below(Set.of(counted.map(choice => "{choice.parameter()}")).size + 1)
+      most: Int? = if rng.below(3) == 0 { none } else { least + rng.below(3) }
+      model.add_count(counted, least, most, condition)
+      rows.filter(row => {
+        hits = Set.of(counted).count(choice => row.has(choice))
+        meets(row, condition) and (hits < least or hits > (most else hits))
+      })
+    }
+  }
+}
+
+fn refused_position(model: Model) -> Size? {
+  _ = model.generate(1) catch :illegal_row(refused) { return refused.position }
+  none
+}
+
+test "rules give the same report or refusal as excluding each row that they forbid" {
+  var rng = random.new(each(0..500)), model = Model.new()
+  columns = add_parameters(edit rng, edit model)
+  var by_hand = copy model, forbidden = Set<List<Choice>>(), required = List<List<Choice>>()
+  for _ in 0..1 + rng.below(5) {
+    if rng.below(4) > 0 {
+      forbidden.extend(add_any_rule(edit rng, edit model, columns))
+    } else {
+      choices = some_choices(edit rng, columns, rng.below(6))
+      model.require_row(choices)
+      by_hand.require_row(choices)
+      required.push(choices)
+    }
+  }
+
+  for row in forbidden { by_hand.exclude(row) }
+  legal = every_row(columns).filter(row => not forbidden.has(row))
+  strength = 1 + rng.below(columns.size)
+  table = model.generate(strength) catch :illegal_row(refused) {
+    conflict = refused.conflict.choices
+    expect refused_position(by_hand) == refused.position
+    expect has_all(required[refused.position], conflict) and Set.of(conflict).size == conflict.size
+    expect not legal.any(row => has_all(row, conflict))
+    return
+  }
+
+  expect table.impossible == by_hand.generate(strength).impossible
+
+  rows = table.rows.map(row => row.choices)
+  expect rows.all(row => legal.has(row)) and groups_of(rows, strength) == groups_of(legal, strength)
+  for at, choices in required { expect has_all(rows[at], choices) }
+  for at in required.size..rows.size { expect not rows[..at].has(rows[at]) }
 }

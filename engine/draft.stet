@@ -1,4 +1,5 @@
 import ./problem { Pick, Problem }
+import ./rule { Term }
 
 // A row that's still being decided. Its fixed values are final. The others may yet change, and
 // meanwhile they show that the fixed ones can be completed to a legal row.
@@ -19,6 +20,11 @@ pub fn Draft.has_room_for(self, pick: Pick) -> Bool {
   not @is_fixed[pick.parameter] or @values[pick.parameter] == pick.value
 }
 
+// Returns the draft's own pick for each term's parameter.
+pub fn Draft.picks_for(self, terms: [Term]) -> List<Pick> {
+  terms.map(term => Pick { parameter: term.parameter, value: @values[term.parameter] })
+}
+
 // The claims are written in these terms, which are never compiled.
 
 pub spec fn Draft.holds_pick(self, pick: Pick) -> Bool {
@@ -30,6 +36,13 @@ pub spec fn Draft.holds_pick(self, pick: Pick) -> Bool {
 
 pub spec fn Draft.holds(self, picks: [Pick]) -> Bool {
   every pick in picks { @holds_pick(pick) }
+}
+
+// The fixed values meet all of the terms.
+pub spec fn Draft.settles(self, terms: [Term]) -> Bool {
+  every term in terms {
+    term.parameter < @is_fixed.size and @is_fixed[term.parameter] and term.is_met(@values)
+  }
 }
 
 pub spec fn Draft.is_legal(self, problem: Problem) -> Bool {

@@ -1,7 +1,7 @@
 // The problem as the engine sees it, with parameters and their values numbered from 0. A row is a
 // list with one value for each parameter.
 
-import ./rule { Rule }
+import ./rule { Rule, Term, meets }
 
 // One parameter, set to one of its values.
 pub data Pick { parameter: Size, value: Size }
@@ -45,6 +45,11 @@ pub spec fn Problem.allows(self, row: [Size]) -> Bool {
 // No legal row has all of these picks.
 pub spec fn Problem.rules_out(self, picks: [Pick]) -> Bool {
   every row: List<Size> { not (@allows(row) and shows(row, picks)) }
+}
+
+// No legal row meets all of these terms.
+pub spec fn Problem.forbids(self, terms: [Term]) -> Bool {
+  every row: List<Size> { not (@allows(row) and meets(row, terms)) }
 }
 
 // The required row at this position is illegal, and none before it is.

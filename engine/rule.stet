@@ -21,6 +21,8 @@ pub fn Term.among(parameter: Size, values: Set<Size>) -> Term {
   }
 }
 
+pub fn Term.of(pick: Pick) -> Term { Term { parameter: pick.parameter, values: :one(pick.value) } }
+
 pub fn Term.admits(self, value: Size) -> Bool {
   is_listed = match @values {
     :one(only) => value == only

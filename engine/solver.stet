@@ -1,7 +1,7 @@
 // Decides whether some picks can be part of a legal row, by looking for such a row.
 //
 // The search starts from a row that's nearly legal, and only changes parameters of the exclusions
-// and rules that it breaks. Each dead end names the picks that caused it, so the search jumps back
+// and rules that it breaks. Each dead end names the terms that caused it, so the search jumps back
 // over the choices that had nothing to do with it. Small conflicts that took several steps to find
 // are kept for later searches.
 
@@ -25,7 +25,7 @@ pub type Outcome = solved | conflict(List<Pick>)
 data Conflict { picks: List<Pick> }
 
 // What a search does next: it ends, retreats from a conflict, or decides a parameter.
-type Move = finish | retreat(List<Pick>) | decide(Size)
+type Move = finish | retreat(List<Term>) | decide(Size)
 
 // The bans are the exclusions, and then the conflicts that were learned from them.
 pub type Solver { pub readonly problem: Problem, bans: Bans, rules: Rulebook }
@@ -160,23 +160,20 @@ fn Solver.repaired(
 
 // Returns the move to make if a rule is broken too. A dead end comes first, and then a broken ban,
 // since that usually leaves less choice than a count does.
-fn Move.with_breach(take self, draft: Draft, breach: [Term]) -> Move {
+fn Move.with_breach(take self, draft: Draft, take breach: List<Term>) -> Move {
   if self is :retreat(_) { return self }
   if breach.first_where(term => not draft.is_fixed[term.parameter]) is some(free) {
     return if self is :finish { :decide(free.parameter) } else { self }
   }
 
-  :retreat(breach.map(term => Pick {
-    parameter: term.parameter,
-    value: draft.values[term.parameter],
-  }))
+  :retreat(breach)
 }
 
 // Undoes steps as far as the last one that's to blame for the conflict and has another value to
 // try, and returns that step.
-fn Solver.back_up(edit self, edit trail: Trail, take conflict: List<Pick>) -> Step fails Conflict {
+fn Solver.back_up(edit self, edit trail: Trail, take conflict: List<Term>) -> Step fails Conflict {
   proved require trail.problem == @problem
-  proved require trail.draft.holds(conflict) and @problem.rules_out(conflict)
+  proved require trail.draft.settles(conflict) and @problem.forbids(conflict)
   claim @problem == old @problem and trail.problem == @problem and trail.start == old trail.start
   claim @bans.all.size >= old @bans.all.size
   claim trail.draft.values == old trail.draft.values
@@ -190,23 +187,24 @@ fn Solver.back_up(edit self, edit trail: Trail, take conflict: List<Pick>) -> St
 
   var is_from_deeper = false
   loop {
-    invariant trail.draft.holds(conflict) and @problem.rules_out(conflict)
+    invariant trail.draft.settles(conflict) and @problem.forbids(conflict)
     invariant trail.work_put_off() <= (old trail).work_put_off()
     decreases trail.depth()
 
-    var step = trail.pop() else fail Conflict { picks: conflict }
+    var step = trail.pop() else fail Conflict { picks: trail.draft.picks_for(conflict) }
 
     // If this parameter isn't to blame, its other values would fail in the same way.
-    if conflict.all(pick => pick.parameter != step.parameter) { continue }
-    step.blamed.append(
-      conflict.filter(pick => pick.parameter != step.parameter and not step.blamed.has(pick))
-    )
+    if conflict.all(term => term.parameter != step.parameter) { continue }
+    step.blame(conflict)
 
     if is_from_deeper { step.has_failed_deeper = true }
     if not step.untried.is_empty() { return step }
 
     // A conflict that one step finds is cheaper to find again than to check at every step.
-    if step.has_failed_deeper and step.blamed.size <= max_learned_size { @bans.add(step.blamed) }
+    if step.has_failed_deeper and step.blamed.size <= max_learned_size {
+      @bans.add(trail.draft.picks_for(step.blamed))
+    }
+
     conflict = step.blamed
     is_from_deeper = true
   }
@@ -220,7 +218,7 @@ fn Solver.next_move(self, draft: Draft, edit suspects: List<Size>) -> Move {
   claim @has_every_broken(draft.values, suspects)
   claim match result {
     :finish => draft.is_legal(@problem)
-    :retreat(conflict) => draft.holds(conflict) and @problem.rules_out(conflict)
+    :retreat(conflict) => draft.settles(conflict) and @problem.forbids(conflict)
     :decide(parameter) => parameter < draft.is_fixed.size and not draft.is_fixed[parameter]
   }
 
@@ -244,7 +242,7 @@ fn Solver.next_move(self, draft: Draft, edit suspects: List<Size>) -> Move {
     if broken.has(at) or not has_picks(draft.values, @bans.all[at]) { continue }
     broken.push(at)
     if draft.has_all(@bans.all[at]) {
-      move = :retreat(@bans.all[at])
+      move = :retreat(@bans.all[at].map(pick => Term.of(pick)))
       break
     }
 

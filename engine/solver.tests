@@ -2,6 +2,7 @@ import random
 import ./brute_force {
   contains, legal_rows, random_picks, random_problem, random_problem_with_rules,
 }
+import ./rule { Rule }
 
 fn pick(parameter: Size, value: Size) -> Pick { Pick { parameter, value } }
 
@@ -83,4 +84,27 @@ test "a dead end isn't explored twice" {
   expect solver.fix(edit draft, [pick(0, 21)]) == :conflict([pick(0, 21)])
   expect solver.fix(edit draft, [pick(0, 20)]) is :solved
   expect draft.values == List.filled_by(20, at => Size(20 + at))
+}
+
+fn dosed(parameter: Size) -> Term { Term.among(parameter, Set.of([Size(1), Size(2)])) }
+
+test "values that a count treats alike aren't retried" {
+  // When parameter 0 is 1, sixty doses are each low or high, and only forty may be. Trying both
+  // values of each would take 2^41 steps.
+  exclusions = List.filled_by(60, at => [pick(0, 1), pick(at + 1, 0)].list())
+  counted = List.filled_by(60, at => dosed(at + 1))
+  rules = [Rule { condition: [], counted, least: 0, most: 40 }].list()
+  var solver = Solver(Problem { sizes: List.filled(61, Size(3)), exclusions, rules })
+  var draft = solver.blank_draft() else panic("all zeros is legal")
+  expect solver.fix(edit draft, [pick(0, 1)]) == :conflict([pick(0, 1)])
+}
+
+test "values that a condition treats alike aren't retried" {
+  // No dose is 0, so every row meets the condition.
+  exclusions = List.filled_by(60, at => [pick(at + 1, 0)].list())
+  condition = List.filled_by(60, at => dosed(at + 1))
+  rules = [Rule { condition, counted: [dosed(0)], least: 1, most: 1 }].list()
+  var solver = Solver(Problem { sizes: List.filled(61, Size(3)), exclusions, rules })
+  var draft = solver.blank_draft() else panic("all ones is legal")
+  expect solver.fix(edit draft, [pick(0, 0)]) == :conflict([pick(0, 0)])
 }

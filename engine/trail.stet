@@ -2,16 +2,17 @@
 // one change can force a change in every other parameter.
 
 import ./draft { Draft }
-import ./problem { Pick, Problem, is_row, shows }
+import ./problem { Pick, Problem, is_row }
+import ./rule { Term, meets }
 
 // What a search knows about one parameter. The values that it has tried in vain are impossible in a
-// row that has the blamed picks.
+// row that meets the blamed terms.
 pub data Step {
   parameter: Size,
 
   // The next value to try is the last.
   untried: List<Size>,
-  blamed: List<Pick> = [],
+  blamed: List<Term> = [],
 
   // Whether some value only failed after further steps.
   has_failed_deeper: Bool = false,
@@ -43,11 +44,24 @@ pub type Trail {
 
   // A step only blames what was fixed before it, and has lost sight of no value.
   claim every at, step in @steps {
-    @draft.holds(step.blamed) and every later in at..@steps.size {
-      every pick in step.blamed { pick.parameter != @steps[later].parameter }
+    @draft.settles(step.blamed) and every later in at..@steps.size {
+      every term in step.blamed { term.parameter != @steps[later].parameter }
     }
   }
   claim every step in @steps { step.is_trying(@problem, @draft) }
+
+// Records a conflict that the step's last value led to, and drops the values that would lead to it
+// too. Otherwise a count of 30 doses that can each be low or high would be refuted in 2^30 ways.
+pub fn Step.blame(edit self, conflict: [Term]) {
+  parameter = @parameter
+  own = conflict.filter(term => term.parameter == parameter)
+  @blamed.append(conflict.filter(term => term.parameter != parameter and not @blamed.has(term)))
+
+  // An exclusion only blames the value that was tried, so the others needn't be looked at.
+  if own.all(term => term.values is :several(_) or term.is_negated) {
+    @untried.retain(value => not own.all(term => term.admits(value)))
+  }
+}
 
 pub fn Trail.new(take draft: Draft, problem: ProofOnly<Problem>) -> Trail {
   proved require is_row(problem.sizes, draft.values) and draft.is_fixed.size == draft.values.size
@@ -116,10 +130,10 @@ pub spec fn Step.is_within(self, sizes: [Size]) -> Bool {
   @parameter < sizes.size and every value in @untried { value < sizes[@parameter] }
 }
 
-// A legal row that has the blamed picks has one of the untried values.
+// A legal row that meets the blamed terms has one of the untried values.
 pub spec fn Step.has_every_option(self, problem: Problem) -> Bool {
   every row: List<Size> {
-    if problem.allows(row) and shows(row, @blamed) {
+    if problem.allows(row) and meets(row, @blamed) {
       @parameter < row.size and @untried.has(row[@parameter])
     }
   }
@@ -128,7 +142,7 @@ pub spec fn Step.has_every_option(self, problem: Problem) -> Bool {
 // The same, except that it may have the draft's value.
 pub spec fn Step.is_trying(self, problem: Problem, draft: Draft) -> Bool {
   @parameter < draft.values.size and every row: List<Size> {
-    if problem.allows(row) and shows(row, @blamed) {
+    if problem.allows(row) and meets(row, @blamed) {
       @parameter < row.size
         and (row[@parameter] == draft.values[@parameter] or @untried.has(row[@parameter]))
     }
@@ -138,7 +152,7 @@ pub spec fn Step.is_trying(self, problem: Problem, draft: Draft) -> Bool {
 pub spec fn Trail.has_room_for(self, step: Step) -> Bool {
   step.is_within(@problem.sizes)
     and not @draft.is_fixed[step.parameter]
-    and @draft.holds(step.blamed)
+    and @draft.settles(step.blamed)
 }
 
 pub spec fn Trail.can_take(self, step: Step) -> Bool {

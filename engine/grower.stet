@@ -208,12 +208,17 @@ fn Grower.settle_last(
   claim @added_only_under(old self, prefix) and @reports_only_before(prefix, max(low, high), 0)
 
   var holders = candidates.filter(at => @rows[at].has_all(prefix)), is_covered = List<Bool>()
+  var needs_sifting = not @solver.problem.rules.is_empty()
   for parameter in low..high {
     invariant @grew_from(old self) and @has_settled_all(prefix, low, parameter)
     invariant every at in holders { at < @rows.size and @rows[at].holds(prefix) }
 
     @mark_values(holders, parameter, edit is_covered)
     if not is_covered.has(false) { continue }
+
+    // A row that has reached a count's limit has free cells, and yet would refuse group after
+    // group.
+    if replace(edit needs_sifting, false) { candidates = @rows_that_can_take(prefix, candidates) }
 
     open = candidates.filter(at => {
       not (@rows[at].is_fixed[parameter] and is_covered[@rows[at].values[parameter]])
@@ -241,6 +246,20 @@ fn Grower.settle_last(
     for at in row_count..@rows.size { candidates.push(at) }
     holders = candidates.filter(at => @rows[at].has_all(prefix))
   }
+}
+
+// Returns the candidates in which the picks could be fixed.
+fn Grower.rows_that_can_take(edit self, picks: [Pick], candidates: [Size]) -> List<Size> {
+  claim @grew_from(old self) and @rows == old @rows and @impossible == old @impossible
+  claim terminates
+
+  var able = List<Size>()
+  for at in candidates {
+    var row = copy @rows[at]
+    if @solver.fix(edit row, picks) is :solved { able.push(at) }
+  }
+
+  able
 }
 
 // Sets a flag for each of the parameter's values, which says whether one of these rows has it

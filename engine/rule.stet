@@ -23,6 +23,8 @@ pub fn Term.among(parameter: Size, values: Set<Size>) -> Term {
 
 pub fn Term.of(pick: Pick) -> Term { Term { parameter: pick.parameter, values: :one(pick.value) } }
 
+pub fn Term.is_one_value(self) -> Bool { @values is :one(_) and not @is_negated }
+
 pub fn Term.admits(self, value: Size) -> Bool {
   is_listed = match @values {
     :one(only) => value == only

@@ -42,7 +42,7 @@ pub fn Rulebook.add(edit self, rule: Rule) {
 
 // Returns the positions of the rules that name the pick's parameter, and that the row might break
 // if it had the pick.
-pub fn Rulebook.suspects_with(self, row: [Size], pick: Pick) -> List<Size> {
+pub inline fn Rulebook.suspects_with(self, row: [Size], pick: Pick) -> List<Size> {
   var suspects = List<Size>()
   for key in @keys[pick.parameter] {
     value = if key == pick.parameter { pick.value } else { row[key] }
@@ -56,6 +56,7 @@ pub fn Rulebook.suspects_with(self, row: [Size], pick: Pick) -> List<Size> {
 
 // Returns how far from following those rules the row would be if it had the pick.
 pub fn Rulebook.excess_with(self, row: [Size], pick: Pick) -> i128 {
+  if @all.is_empty() { return 0 }
   @suspects_with(row, pick).sum(at => i128(@all[at].excess_with(row, pick)))
 }
 
@@ -67,6 +68,7 @@ pub fn Rulebook.tightest_breach(
   edit suspects: List<Size>,
   newest: [Size],
 ) -> List<Term>? {
+  if @all.is_empty() { return none }
   older = suspects.size
   suspects.extend(newest)
 

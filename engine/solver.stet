@@ -102,6 +102,16 @@ pub fn Solver.fix(edit self, edit draft: Draft, picks: [Pick]) -> Outcome {
     trial.is_fixed[pick.parameter] = true
   }
 
+  // Most calls need no search, either because the picks break a ban by themselves or break nothing.
+  if suspects.first_where(at => trial.has_all(@bans.all[at])) is some(at) {
+    return :conflict(@bans.all[at])
+  }
+
+  if suspects.is_empty() and suspect_rules.is_empty() {
+    draft = trial
+    return :solved
+  }
+
   draft = @repaired(trial, suspects, suspect_rules) catch conflict {
     return :conflict(conflict.picks)
   }
@@ -225,6 +235,8 @@ fn Solver.next_move(self, draft: Draft, edit suspects: List<Size>) -> Move {
   claim never panics
 
   var move = Move.finish, fewest = Int.max_value(), broken = List<Size>(), seen = List<Size>()
+  broken.reserve(max_bans_compared)
+  seen.reserve(max_bans_compared)
 
   // A parameter with one value left is forced, so nothing is gained by looking further.
   while fewest > 1 and broken.size < max_bans_compared {
@@ -256,7 +268,7 @@ fn Solver.next_move(self, draft: Draft, edit suspects: List<Size>) -> Move {
 
       if draft.is_fixed[pick.parameter] or seen.has(pick.parameter) { continue }
       seen.push(pick.parameter)
-      left = @values_left(draft, pick.parameter)
+      left = @values_left(draft, pick.parameter, fewest)
       if left < fewest {
         move = :decide(pick.parameter)
         fewest = left
@@ -264,17 +276,19 @@ fn Solver.next_move(self, draft: Draft, edit suspects: List<Size>) -> Move {
     }
   }
 
-  suspects.append(broken.reversed())
+  broken.reverse()
+  suspects.append(broken)
   move
 }
 
-// Counts the values of a free parameter that wouldn't be a dead end at once.
-fn Solver.values_left(self, draft: Draft, parameter: Size) -> Size {
+// Counts the values of a free parameter that wouldn't be a dead end at once, up to the limit.
+fn Solver.values_left(self, draft: Draft, parameter: Size, limit: Int) -> Size {
   proved require is_row(@problem.sizes, draft.values) and draft.is_fixed.size == draft.values.size
   proved require parameter < @problem.sizes.size
 
   var count: Size = 0
   for value in 0..@problem.sizes[parameter] {
+    if count >= limit { break }
     if not @is_dead_end(draft, Pick { parameter, value }) { count += 1 }
   }
 
@@ -307,7 +321,10 @@ fn Solver.values_to_try(self, draft: Draft, parameter: Size) -> List<Size> {
     @bans.broken_with(draft.values, pick).size + @rules.excess_with(draft.values, pick)
   })
 
-  List.filled_by(costs.size, value => Size(value)).sorted_by(value => costs[value]).reversed()
+  var values = List.filled_by(costs.size, value => Size(value))
+  values.sort_with((a, b) => costs[a] < costs[b])
+  values.reverse()
+  values
 }
 
 // The positions are of bans, and include every exclusion that the row breaks.

@@ -54,13 +54,16 @@ pub type Trail {
 // too. Otherwise a count of 30 doses that can each be low or high would be refuted in 2^30 ways.
 pub fn Step.blame(edit self, conflict: [Term]) {
   parameter = @parameter
-  own = conflict.filter(term => term.parameter == parameter)
-  @blamed.append(conflict.filter(term => term.parameter != parameter and not @blamed.has(term)))
+  @blamed.reserve(conflict.size)
+  for term in conflict {
+    if term.parameter != parameter { @blamed.push_unique(term) }
+  }
 
   // An exclusion only blames the value that was tried, so the others needn't be looked at.
-  if own.all(term => term.values is :several(_) or term.is_negated) {
-    @untried.retain(value => not own.all(term => term.admits(value)))
-  }
+  if conflict.any(term => term.parameter == parameter and term.is_one_value()) { return }
+  @untried.retain(
+    value => conflict.any(term => term.parameter == parameter and not term.admits(value))
+  )
 }
 
 pub fn Trail.new(take draft: Draft, problem: ProofOnly<Problem>) -> Trail {

@@ -1,6 +1,8 @@
 // Large models that need an optimized build, with its speed and its smaller stack. test/stress.sh
 // runs this.
 
+part counts
+
 import covering { Choice, Combination, Model, Table }
 import random
 import tasks
@@ -10,8 +12,8 @@ fn check(is_right: Bool, rule: Str) {
 }
 
 // The models here take two seconds at most, so the limit leaves room for a much slower machine.
-fn generate_quickly(model: Model, strength: Int = 2) -> Table {
-  limits = tasks.Limits { cpu: :total(20s) }
+fn generate_quickly(model: Model, strength: Int = 2, limit: Duration = 20s) -> Table {
+  limits = tasks.Limits { cpu: :total(limit) }
   tasks.isolated(limits: limits, () => model.generate(strength)) catch tasks.StopReport(report) {
     panic("no table: {report}")
   }
@@ -21,12 +23,22 @@ fn on(at: Int) -> Choice { Choice("p{at}", "on") }
 
 fn off(at: Int) -> Choice { Choice("p{at}", "off") }
 
+// A need has to be about as quick as the exclusions that it replaces.
+type Wording = exclusions | needs
+
+fn add_switch_need(edit model: Model, wording: Wording, at: Int, needed: Int) {
+  match wording {
+    :exclusions => model.exclude([on(at), off(needed)])
+    :needs => model.add_need([on(at)], [on(needed)])
+  }
+}
+
 // Each switch that's on forces the next one on, through more switches than a stack has room for.
-fn check_long_chain() {
+fn check_long_chain(wording: Wording) {
   last = 300_000
   var model = Model.new()
   for at in 0..=last { _ = model.add_parameter("p{at}", ["off", "on"]) }
-  for at in 0..last { model.exclude([on(at), off(at + 1)]) }
+  for at in 0..last { add_switch_need(edit model, wording, at, at + 1) }
 
   ends = Combination { choices: [on(0), off(last)] }
   model.require_row([on(0)])
@@ -62,14 +74,23 @@ fn check_shared_choice() {
 }
 
 // The options don't apply exactly when their feature is off.
-fn check_master_switch() {
+fn check_master_switch(wording: Wording) {
   count = 250
   var model = Model.new()
   feature = model.add_parameter("feature", [true, false])
   for at in 0..count {
     option = model.add_parameter("p{at}", ["low", "high", "n/a"])
-    model.exclude([feature.set_to(true), option.set_to("n/a")])
-    for level in ["low", "high"] { model.exclude([feature.set_to(false), option.set_to(level)]) }
+    levels = [option.set_to("low"), option.set_to("high")]
+    match wording {
+      :exclusions => {
+        model.exclude([feature.set_to(true), option.set_to("n/a")])
+        for level in levels { model.exclude([feature.set_to(false), level]) }
+      }
+      :needs => {
+        model.add_need([feature.set_to(true)], levels)
+        model.add_need(levels, [feature.set_to(true)])
+      }
+    }
   }
 
   // Each option's n/a also rules out the two levels of every other option.
@@ -88,7 +109,7 @@ table Shape | features: Size | count: Size | reach: Size | is_from_first: Bool {
 
 // Features that need others only ever force values, so they have to be quick in any shape, and in
 // whatever order the features and their values are given.
-fn check_needs(shape: Shape, seed: Int) {
+fn check_needs(shape: Shape, seed: Int, wording: Wording) {
   var rng = random.new(seed), model = Model.new()
   var order = List.filled_by(shape.features, at => at)
   if seed % 2 == 1 { rng.shuffle(edit order) }
@@ -105,7 +126,7 @@ fn check_needs(shape: Shape, seed: Int) {
     for _ in 0..shape.count {
       offset = rng.below(min(at, shape.reach))
       needed = if shape.is_from_first { offset } else { at - 1 - offset }
-      model.exclude([on(at), off(needed)])
+      add_switch_need(edit model, wording, at, needed)
       all_needed.add(needed)
       all_needed.add_all(needs[needed])
     }
@@ -124,13 +145,18 @@ fn check_needs(shape: Shape, seed: Int) {
 }
 
 // Each of the devices can only be had from the sellers that are listed for it.
-fn check_dependent(sellers_of: [List<Int>], seller_count: Size) {
+fn check_dependent(sellers_of: [List<Int>], seller_count: Size, wording: Wording) {
   var model = Model.new()
   device = model.add_parameter("device", List.filled_by(sellers_of.size, at => at))
   seller = model.add_parameter("seller", List.filled_by(seller_count, at => at))
   _ = model.add_parameter("network", ["wifi", "4g", "5g", "none"])
   _ = model.add_parameter("dark", [false, true])
   for at, sellers in sellers_of {
+    if wording is :needs and not sellers.is_empty() {
+      model.add_need([device.set_to(at)], sellers.map(each => seller.set_to(each)))
+      continue
+    }
+
     for other in 0..seller_count {
       if not sellers.has(other) { model.exclude([device.set_to(at), seller.set_to(other)]) }
     }
@@ -143,22 +169,26 @@ fn check_dependent(sellers_of: [List<Int>], seller_count: Size) {
 }
 
 // However about 300,000 pairs are split between devices and sellers, and whichever few are allowed.
-fn check_drawn_dependent(seed: Int) {
+fn check_drawn_dependent(seed: Int, wording: Wording) {
   var rng = random.new(seed)
   seller_count = Size(150 + rng.below(1500))
   sellers = List.filled_by(seller_count, at => at)
   sellers_of = List.filled_by(300_000 / seller_count, _ => rng.sample(sellers, Size(rng.below(4))))
-  check_dependent(sellers_of, seller_count)
+  check_dependent(sellers_of, seller_count, wording)
 }
 
 fn main() {
-  check_long_chain()
   check_shared_choice()
-  check_master_switch()
-  for shape in Shape.all {
-    for seed in 0..2 { check_needs(shape, seed) }
+  for wording in Wording.all {
+    check_long_chain(wording)
+    check_master_switch(wording)
+    for shape in Shape.all {
+      for seed in 0..2 { check_needs(shape, seed, wording) }
+    }
+
+    check_dependent(List.filled_by(2000, at => [at / 10].list()), 200, wording)
+    for seed in 0..3 { check_drawn_dependent(seed, wording) }
   }
 
-  check_dependent(List.filled_by(2000, at => [at / 10].list()), 200)
-  for seed in 0..3 { check_drawn_dependent(seed) }
+  check_counts()
 }

@@ -34,8 +34,9 @@ pub type Model {
     and every at, column in @choices { column.size == @problem.sizes[at] and column.size > 0 }
   claim names_agree(@parameters, @choices)
 
-  // The engine gets those exclusions and required rows, and no others.
+  // The engine gets those exclusions, rules and required rows, and no others.
   claim all_stand_for(@choices, @problem.exclusions, @exclusions)
+  claim rules_stand_for(@choices, @problem.rules, @rules)
   claim all_stand_for(@choices, @problem.required, @required)
 
 // Turns a parameter's values into choices, and rows back into its values.
@@ -231,6 +232,8 @@ pub fn Model.add_count(
   if least < 0 { fail :negative_least(least) }
   if most is some(limit) and limit < least { fail :most_below_least(least, limit) }
 
+  proof terms_are_counted(self, counted_terms, counted)
+
   // A row has only one value of each parameter, so none could reach this least.
   if least > counted_terms.size { fail :too_few_parameters(least, counted_terms.size) }
 
@@ -378,9 +381,18 @@ fn Model.picks_for(self, choices: [Choice]) -> List<Pick> fails Refusal {
 // Returns one term for each parameter that the choices name, with the values that they list for it.
 fn Model.terms_for(self, choices: [Choice]) -> List<Term> fails RuleRefusal {
   claim fails == not @has_each(choices)
+  claim if succeeds { terms_stand_for(@choices, result, choices) }
 
   var listed = Map<Size, Set<Size>>()
-  for choice in choices {
+  for done, choice in choices {
+    invariant every parameter, values in listed {
+      lists_values(@choices, parameter, values, choices[..done])
+    }
+
+    invariant every each in choices[..done] {
+      any parameter, _ in listed { @choices[parameter].has(each) }
+    }
+
     labels = @parameters.get(choice.parameter()) else fail :unknown_choice(choice)
     pick = labels.get(choice.label()) else fail :unknown_choice(choice)
     listed.get_or_insert(pick.parameter, Set()).add(pick.value)

@@ -51,7 +51,54 @@ spec fn all_stand_for(choices: [List<Choice>], lists: [List<Pick>], given: [List
   lists.size == given.size and every at, picks in lists { stands_for(choices, picks, given[at]) }
 }
 
-// The same, in the same order.
+// The given choices name the parameter, and list just these of its values.
+spec fn lists_values(
+  choices: [List<Choice>],
+  parameter: Size,
+  values: Set<Size>,
+  given: [Choice],
+) -> Bool {
+  parameter < choices.size
+    and (any choice in given { choices[parameter].has(choice) })
+    and every value, choice in choices[parameter] { values.has(value) == given.has(choice) }
+}
+
+// There's one term for each parameter that's named, and it admits just the given values.
+spec fn terms_stand_for(choices: [List<Choice>], terms: [Term], given: [Choice]) -> Bool {
+  terms.all_distinct(term => term.parameter)
+    and (every term in terms {
+      term.parameter < choices.size
+        and (any choice in given { choices[term.parameter].has(choice) })
+        and every value, choice in choices[term.parameter] {
+          term.admits(value) == given.has(choice)
+        }
+    })
+    and every choice in given {
+      any term in terms { choices[term.parameter].has(choice) }
+    }
+}
+
+spec fn rule_stands_for(choices: [List<Choice>], rule: Rule, given: GivenRule) -> Bool {
+  match given {
+    :need(need) => {
+      terms_stand_for(choices, rule.condition, need.condition)
+        and terms_stand_for(choices, rule.counted, need.needed)
+        and rule.least == rule.counted.size
+    }
+    :count(count) => {
+      terms_stand_for(choices, rule.condition, count.condition)
+        and terms_stand_for(choices, rule.counted, count.counted)
+        and rule.least == count.least
+        and rule.most == (count.most else rule.counted.size)
+    }
+  }
+}
+
+spec fn rules_stand_for(choices: [List<Choice>], rules: [Rule], given: [GivenRule]) -> Bool {
+  rules.size == given.size and every at, rule in rules { rule_stands_for(choices, rule, given[at]) }
+}
+
+// The picks are the places of the given choices, in the same order.
 spec fn are_places(choices: [List<Choice>], picks: [Pick], given: [Choice]) -> Bool {
   picks.size == given.size and every at, pick in picks { is_place(choices, pick, given[at]) }
 }
@@ -76,9 +123,63 @@ proof fn shows_alike(model: Model, numbers: [Size], row: [Choice], picks: [Pick]
   claim shows(numbers, picks) == has_all(row, given)
 }
 
+// Terms for different parameters can be counted by flagging their parameters.
+proof fn counted_by_flags(terms: [Term], passes: fn(Term) -> Bool, flags: [Bool]) {
+  require terms.all_distinct(term => term.parameter)
+  require every term in terms { term.parameter < flags.size }
+  require every at, flag in flags {
+    flag == any term in terms { term.parameter == at and passes(term) }
+  }
+
+  claim terms.count(passes) == flags.count(flag => flag)
+  decreases terms.size
+
+  if terms.last() is some(last) {
+    counted_by_flags(terms[..terms.size - 1], passes, flags.with_item_at(last.parameter, false))
+  }
+}
+
+proof fn terms_are_counted(model: Model, terms: [Term], given: [Choice]) {
+  require terms_stand_for(model.choices, terms, given)
+  claim terms.size == model.parameter_count(given)
+
+  flags = model.choices.map(column => any choice in given { column.has(choice) })
+  counted_by_flags(terms, _ => true, flags)
+}
+
+proof fn met_alike(model: Model, numbers: [Size], row: [Choice], terms: [Term], given: [Choice]) {
+  require model.same_row(numbers, row), terms_stand_for(model.choices, terms, given)
+  claim (every term in terms { term.is_met(numbers) }) == meets(row, given)
+  claim terms.count(term => term.is_met(numbers)) == row.count(choice => given.has(choice))
+
+  counted_by_flags(terms, term => term.is_met(numbers), row.map(choice => given.has(choice)))
+}
+
+proof fn follows_alike(model: Model, numbers: [Size], row: [Choice], rule: Rule, given: GivenRule) {
+  require model.same_row(numbers, row), rule_stands_for(model.choices, rule, given)
+  claim rule.allows(numbers) == follows(row, given)
+
+  match given {
+    :need(need) => {
+      met_alike(model, numbers, row, rule.condition, need.condition)
+      met_alike(model, numbers, row, rule.counted, need.needed)
+    }
+    :count(count) => {
+      met_alike(model, numbers, row, rule.condition, count.condition)
+      met_alike(model, numbers, row, rule.counted, count.counted)
+    }
+  }
+}
+
 proof fn allows_alike(model: Model, numbers: [Size], row: [Choice]) {
   require model.same_row(numbers, row)
   claim model.problem.allows(numbers) == model.allows(row)
+
+  prove every at, rule in model.problem.rules {
+    rule.allows(numbers) == follows(row, model.rules[at])
+  } by {
+    follows_alike(model, numbers, row, rule, model.rules[at])
+  }
 }
 
 proof fn ruled_out_alike(model: Model, picks: [Pick], given: [Choice]) {

@@ -43,10 +43,10 @@ pub fn random_rule(edit rng: random.Rng, sizes: [Size]) -> Rule {
 // Each term has anything from one of its parameter's values to all of them.
 fn random_terms(edit rng: random.Rng, sizes: [Size], count: Size) -> List<Term> {
   random_picks(edit rng, sizes, count).map(pick => {
-    values = Set.of(List.filled_by(rng.below(4), _ => Size(rng.below(sizes[pick.parameter]))))
+    flags = List.filled_by(sizes[pick.parameter], value => value == pick.value or rng.below(3) == 0)
     Term {
       parameter: pick.parameter,
-      values: if values.is_empty() { :one(pick.value) } else { :several(Frozen.of(values)) },
+      values: if rng.below(3) == 0 { :one(pick.value) } else { :several(Frozen.of(flags)) },
     }
   })
 }
@@ -59,16 +59,12 @@ pub fn follows(row: [Size], rule: Rule) -> Bool {
 
 fn hits(row: [Size], terms: [Term]) -> Int {
   terms.count(term => {
-    listed: List<Size> = match term.values {
-      :one(value) => [value]
-      :several(values) => values.value.keys()
+    is_listed = match term.values {
+      :one(value) => row[term.parameter] == value
+      :several(flags) => flags.value.get(row[term.parameter]) == true
     }
 
-    if term.is_negated {
-      not listed.has(row[term.parameter])
-    } else {
-      listed.has(row[term.parameter])
-    }
+    if term.is_negated { not is_listed } else { is_listed }
   })
 }
 

@@ -1,5 +1,5 @@
-import ./problem { Pick, Problem }
-import ./rule { Term }
+import ./problem { Pick, Problem, shows }
+import ./rule { Term, meets }
 
 // A row that's still being decided. Its fixed values are final. The others may yet change, and
 // meanwhile they show that the fixed ones can be completed to a legal row.
@@ -22,6 +22,13 @@ pub fn Draft.has_room_for(self, pick: Pick) -> Bool {
 
 // Returns the draft's own pick for each term's parameter.
 pub fn Draft.picks_for(self, terms: [Term]) -> List<Pick> {
+  proved require @settles(terms)
+  claim never panics
+  claim @holds(result)
+  claim every row: List<Size> {
+    if shows(row, result) { meets(row, terms) }
+  }
+
   terms.map(term => Pick { parameter: term.parameter, value: @values[term.parameter] })
 }
 

@@ -6,7 +6,7 @@ part ordering_proof
 import ./counting { has_too_many_groups, order_is_ignored }
 import ./grower { Refusal, Solution, descends, is_falling_group }
 import ./problem { Pick, Problem, are_in_order, ascends, comes_before, is_group, same_picks, shows }
-import ./rule { Rule, Term }
+import ./rule { Rule, Term, meets }
 
 pub fn solve(problem: Problem, strength: Size) -> Solution fails Refusal {
   require 1 <= strength <= problem.sizes.size
@@ -113,6 +113,8 @@ fn Order.reordered(self, problem: Problem) -> Problem {
 }
 
 fn Order.reordered_rule(self, rule: Rule) -> Rule {
+  claim @same_rule(rule, result)
+
   Rule {
     ..rule,
     condition: @reordered_terms(rule.condition),
@@ -121,6 +123,8 @@ fn Order.reordered_rule(self, rule: Rule) -> Rule {
 }
 
 fn Order.reordered_terms(self, terms: [Term]) -> List<Term> {
+  claim @same_terms(terms, result)
+
   terms.map(term => Term { ..term, parameter: @turns[term.parameter] })
 }
 

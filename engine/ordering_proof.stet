@@ -23,6 +23,20 @@ spec fn Order.same_groups(self, groups: [List<Pick>], moved: [List<Pick>]) -> Bo
   groups.size == moved.size and every at, picks in groups { @same_group(picks, moved[at]) }
 }
 
+spec fn Order.same_terms(self, terms: [Term], moved: [Term]) -> Bool {
+  terms.size == moved.size and every at, term in terms {
+    term.parameter < @turns.size
+      and identical(moved[at], Term { ..term, parameter: @turns[term.parameter] })
+  }
+}
+
+spec fn Order.same_rule(self, rule: Rule, moved: Rule) -> Bool {
+  @same_terms(rule.condition, moved.condition)
+    and @same_terms(rule.counted, moved.counted)
+    and rule.least == moved.least
+    and rule.most == moved.most
+}
+
 spec fn Order.same_row(self, row: [Size], moved: [Size]) -> Bool {
   row.size == @turns.size
     and moved.size == @turns.size
@@ -33,6 +47,8 @@ spec fn Order.same_problem(self, problem: Problem, moved: Problem) -> Bool {
   @same_row(problem.sizes, moved.sizes)
     and @same_groups(problem.exclusions, moved.exclusions)
     and @same_groups(problem.required, moved.required)
+    and problem.rules.size == moved.rules.size
+    and every at, rule in problem.rules { @same_rule(rule, moved.rules[at]) }
 }
 
 spec fn Order.same_solution(self, solution: Solution, moved: Solution) -> Bool {
@@ -87,6 +103,14 @@ proof fn shows_alike(order: Order, row: [Size], moved_row: [Size], picks: [Pick]
   claim shows(row, picks) == shows(moved_row, moved)
 }
 
+proof fn met_alike(order: Order, row: [Size], moved_row: [Size], terms: [Term], moved: [Term]) {
+  require order.same_row(row, moved_row), order.same_terms(terms, moved)
+  claim meets(row, terms) == meets(moved_row, moved)
+  claim terms.count(term => term.is_met(row)) == moved.count(term => term.is_met(moved_row))
+
+  prove terms.map(term => term.is_met(row)) == moved.map(term => term.is_met(moved_row))
+}
+
 proof fn allows_alike(
   order: Order,
   problem: Problem,
@@ -96,6 +120,13 @@ proof fn allows_alike(
 ) {
   require order.same_problem(problem, moved), order.same_row(row, moved_row)
   claim problem.allows(row) == moved.allows(moved_row)
+
+  prove every at, rule in problem.rules {
+    rule.allows(row) == moved.rules[at].allows(moved_row)
+  } by {
+    met_alike(order, row, moved_row, rule.condition, moved.rules[at].condition)
+    met_alike(order, row, moved_row, rule.counted, moved.rules[at].counted)
+  }
 }
 
 proof fn ruled_out_alike(

@@ -6,8 +6,9 @@ import ./problem { Pick }
 // Says that a parameter has one of some values, or with is_negated that it has none of them.
 pub data Term { parameter: Size, values: Values, is_negated: Bool = false }
 
-// Most terms have one value, which is quicker to test than a set.
-pub type Values = one(Size) | several(Frozen<Set<Size>>)
+// Most terms have one value, which is quicker to test than several. Those have a flag for each
+// value up to their last.
+pub type Values = one(Size) | several(Frozen<List<Bool>>)
 
 // A row that meets all of the condition's terms has to meet from least to most of the counted ones.
 // A need is a rule whose least is all of them. Neither list names a parameter twice.
@@ -15,9 +16,14 @@ pub data Rule { condition: List<Term>, counted: List<Term>, least: Size, most: I
   where counted.size > 0 and least <= counted.size and least <= most
 
 pub fn Term.among(parameter: Size, values: Set<Size>) -> Term {
+  claim result.parameter == parameter
+  claim every value: Size { result.admits(value) == values.has(value) }
+
+  last = values.keys().max() else panic("a term has a value")
+  if values.size == 1 { return Term { parameter, values: :one(last) } }
   Term {
     parameter,
-    values: if values.size == 1 { :one(values.key_at(0)) } else { :several(Frozen.of(values)) },
+    values: :several(Frozen.of(List.filled_by(last + 1, value => values.has(value)))),
   }
 }
 
@@ -28,7 +34,7 @@ pub fn Term.is_one_value(self) -> Bool { @values is :one(_) and not @is_negated 
 pub fn Term.admits(self, value: Size) -> Bool {
   is_listed = match @values {
     :one(only) => value == only
-    :several(values) => values.value.has(value)
+    :several(flags) => value < flags.value.size and flags.value[value]
   }
 
   is_listed != @is_negated
@@ -41,6 +47,9 @@ pub fn Rule.names(self, parameter: Size) -> Bool {
 
 // Returns how far outside the rule's range the row would be if it had the pick.
 pub fn Rule.excess_with(self, row: [Size], pick: Pick) -> Size {
+  proved require @fits(row.size)
+  claim never panics
+
   if not @condition.all(term => term.is_met_with(row, pick)) { return 0 }
   hits = @counted.count(term => term.is_met_with(row, pick))
   if hits > @most { hits - @most } else if hits < @least { @least - hits } else { 0 }
@@ -54,6 +63,11 @@ fn Term.is_met_with(self, row: [Size], pick: Pick) -> Bool {
 // without breaking it. That's one of the exclusions that the rule stands for, made only when it's
 // needed. As few of its parameters as possible are free, so none is if the draft is a dead end.
 pub fn Rule.breach(self, draft: Draft) -> List<Term>? {
+  proved require @fits(draft.values.size) and draft.is_fixed.size == draft.values.size
+  claim never panics
+  claim (result is none) == @allows(draft.values)
+  claim if result is some(terms) { meets(draft.values, terms) and @forbids(terms) }
+
   if not @condition.all(term => term.admits(draft.values[term.parameter])) { return none }
   hits = @counted.count(term => term.admits(draft.values[term.parameter]))
   if @least <= hits <= @most { return none }
@@ -67,7 +81,20 @@ pub fn Rule.breach(self, draft: Draft) -> List<Term>? {
   })
 
   var terms = copy @condition, spare_free = min(spare, free), spare_fixed = spare - spare_free
-  for term in @counted {
+  for done, term in @counted {
+    invariant meets(draft.values, terms) and @condition.is_prefix_of(terms)
+    invariant 0 <= spare_free and 0 <= spare_fixed and spare_free + spare_fixed <= spare
+    invariant terms.size <= @condition.size + done
+
+    // Only the spared offenders can be otherwise in a row that meets the terms.
+    invariant every row: List<Size> {
+      if meets(row, terms) {
+        @counted[..done].count(each => each.is_met(row) == is_over)
+          >= @counted[..done].count(each => each.is_met(draft.values) == is_over)
+            - (spare - spare_free - spare_fixed)
+      }
+    }
+
     if term.admits(draft.values[term.parameter]) != is_over { continue }
     is_fixed = draft.is_fixed[term.parameter]
     if is_fixed and spare_fixed > 0 {
@@ -90,6 +117,17 @@ pub spec fn Term.is_met(self, row: [Size]) -> Bool {
 
 pub spec fn meets(row: [Size], terms: [Term]) -> Bool {
   every term in terms { term.is_met(row) }
+}
+
+// The rule only names parameters that a row of this size has.
+pub spec fn Rule.fits(self, width: Int) -> Bool {
+  (every term in @condition { term.parameter < width })
+    and every term in @counted { term.parameter < width }
+}
+
+// No row that meets the terms follows the rule.
+pub spec fn Rule.forbids(self, terms: [Term]) -> Bool {
+  every row: List<Size> { not (@allows(row) and meets(row, terms)) }
 }
 
 pub spec fn Rule.allows(self, row: [Size]) -> Bool {

@@ -8,9 +8,9 @@
 import ./bans { Bans }
 import ./draft { Draft }
 import ./problem { Pick, Problem, has_picks, is_row, shows }
-import ./rule { Term }
+import ./rule { Term, meets }
 import ./rulebook { Rulebook }
-import ./trail { Step, Trail }
+import ./trail { Step, Trail, loses_no_option }
 
 // Larger conflicts are so many that checking them was measured to cost more than it saved.
 const max_learned_size = 2
@@ -27,9 +27,10 @@ data Conflict { picks: List<Pick> }
 // What a search does next: it ends, retreats from a conflict, or decides a parameter.
 type Move = finish | retreat(List<Term>) | decide(Size)
 
-// The bans are the exclusions, and then the conflicts that were learned from them.
+// The bans are the exclusions, and then the conflicts that were learned.
 pub type Solver { pub readonly problem: Problem, bans: Bans, rules: Rulebook }
   claim @bans.fits(@problem.sizes) and @problem.exclusions.is_prefix_of(@bans.all)
+  claim @rules.fits(@problem.sizes) and @rules.all == @problem.rules
   claim every ban in @bans.all { @problem.rules_out(ban) }
 
 pub fn Solver.new(take problem: Problem) -> Solver {
@@ -90,21 +91,25 @@ pub fn Solver.fix(edit self, edit draft: Draft, picks: [Pick]) -> Outcome {
 
     // The draft was legal, so only a ban or a rule that has a changed value can be broken.
     invariant @has_every_broken(trial.values, suspects)
+    invariant @rules.has_every_broken(trial.values, suspect_rules)
 
     current = Pick { parameter: pick.parameter, value: trial.values[pick.parameter] }
     if current != pick {
       if trial.is_fixed[pick.parameter] { return :conflict([current, pick]) }
+      spec before = trial.values
       trial.values[pick.parameter] = pick.value
       suspects.append(@bans.broken_with(trial.values, pick))
-      suspect_rules.append(@rules.suspects_with(trial.values, pick))
+      affected = @rules.suspects_with(trial.values, pick)
+      proof @rules.change_is_covered(before, trial.values, pick.parameter, suspect_rules, affected)
+      suspect_rules.append(affected)
     }
 
     trial.is_fixed[pick.parameter] = true
   }
 
   // Most calls need no search, either because the picks break a ban by themselves or break nothing.
-  if suspects.first_where(at => trial.has_all(@bans.all[at])) is some(at) {
-    return :conflict(@bans.all[at])
+  for at in suspects {
+    if trial.has_all(@bans.all[at]) { return :conflict(@bans.all[at]) }
   }
 
   if suspects.is_empty() and suspect_rules.is_empty() {
@@ -129,6 +134,7 @@ fn Solver.repaired(
 ) -> Draft fails Conflict {
   proved require is_row(@problem.sizes, draft.values) and draft.is_fixed.size == draft.values.size
   proved require @has_every_broken(draft.values, newest)
+  proved require @rules.has_every_broken(draft.values, newest_rules)
   claim @problem == old @problem
   claim if succeeds {
     result.is_legal(@problem) and result.keeps(old draft) and result.is_fixed == old draft.is_fixed
@@ -138,11 +144,11 @@ fn Solver.repaired(
   claim terminates
 
   var trail = Trail(draft, proof_only(@problem))
-  var suspects = List<Size>()
-  var suspect_rules = List<Size>()
+  var suspects = List<Size>(), suspect_rules = List<Size>()
   loop {
     invariant @problem == old @problem and trail.problem == @problem and trail.start == old draft
     invariant @has_every_broken(trail.draft.values, suspects + newest)
+    invariant @rules.has_every_broken(trail.draft.values, suspect_rules + newest_rules)
     decreases trail.work_left()
 
     // A dead end goes last, where it's seen before any more is decided.
@@ -162,15 +168,28 @@ fn Solver.repaired(
       :decide(parameter) => Step { parameter, untried: @values_to_try(trail.draft, parameter) }
     }
 
+    spec before = trail.draft.values
     pick = trail.push(step)
     newest = @bans.broken_with(trail.draft.values, pick)
     newest_rules = @rules.suspects_with(trail.draft.values, pick)
+    proof @rules.change_is_covered(
+      before, trail.draft.values, pick.parameter, suspect_rules, newest_rules,
+    )
   }
 }
 
 // Returns the move to make if a rule is broken too. A dead end comes first, and then a broken ban,
 // since that usually leaves less choice than a count does.
 fn Move.with_breach(take self, draft: Draft, take breach: List<Term>) -> Move {
+  proved require meets(draft.values, breach) and draft.is_fixed.size == draft.values.size
+  claim never panics
+  claim result is not :finish
+  claim result == old self or match result {
+    :finish => false
+    :retreat(conflict) => conflict == old breach and draft.settles(conflict)
+    :decide(parameter) => parameter < draft.is_fixed.size and not draft.is_fixed[parameter]
+  }
+
   if self is :retreat(_) { return self }
   if breach.first_where(term => not draft.is_fixed[term.parameter]) is some(free) {
     return if self is :finish { :decide(free.parameter) } else { self }
@@ -205,10 +224,15 @@ fn Solver.back_up(edit self, edit trail: Trail, take conflict: List<Term>) -> St
 
     // If this parameter isn't to blame, its other values would fail in the same way.
     if conflict.all(term => term.parameter != step.parameter) { continue }
+    spec tried = step
     step.blame(conflict)
+    proof loses_no_option(@problem, trail.draft, tried, conflict, step)
+    prove trail.has_room_for(step)
 
     if is_from_deeper { step.has_failed_deeper = true }
     if not step.untried.is_empty() { return step }
+
+    prove @problem.forbids(step.blamed)
 
     // A conflict that one step finds is cheaper to find again than to check at every step.
     if step.has_failed_deeper and step.blamed.size <= max_learned_size {
@@ -227,7 +251,7 @@ fn Solver.next_move(self, draft: Draft, edit suspects: List<Size>) -> Move {
   proved require @has_every_broken(draft.values, suspects)
   claim @has_every_broken(draft.values, suspects)
   claim match result {
-    :finish => draft.is_legal(@problem)
+    :finish => every exclusion in @problem.exclusions { not shows(draft.values, exclusion) }
     :retreat(conflict) => draft.settles(conflict) and @problem.forbids(conflict)
     :decide(parameter) => parameter < draft.is_fixed.size and not draft.is_fixed[parameter]
   }
@@ -240,7 +264,7 @@ fn Solver.next_move(self, draft: Draft, edit suspects: List<Size>) -> Move {
 
   // A parameter with one value left is forced, so nothing is gained by looking further.
   while fewest > 1 and broken.size < max_bans_compared {
-    // No broken exclusion is dropped, so the draft is legal if both lists end up empty.
+    // No broken exclusion is dropped, so none is broken if both lists end up empty.
     invariant @has_every_broken(draft.values, suspects + broken)
     invariant match move {
       :finish => broken.is_empty() and seen.is_empty() and fewest == Int.max_value()
@@ -312,7 +336,7 @@ fn Solver.is_dead_end(self, draft: Draft, pick: Pick) -> Bool {
 // Returns all of a parameter's values, ending with the first of those that would break the fewest
 // bans, and come closest to following the rules.
 fn Solver.values_to_try(self, draft: Draft, parameter: Size) -> List<Size> {
-  proved require parameter < @problem.sizes.size and draft.values.size == @problem.sizes.size
+  proved require parameter < @problem.sizes.size and is_row(@problem.sizes, draft.values)
   claim never panics
   claim every value: Size { result.has(value) == (value < @problem.sizes[parameter]) }
 

@@ -53,6 +53,9 @@ pub type Trail {
 // Records a conflict that the step's last value led to, and drops the values that would lead to it
 // too. Otherwise a count of 30 doses that can each be low or high would be refuted in 2^30 ways.
 pub fn Step.blame(edit self, conflict: [Term]) {
+  claim @follows_from(old self, conflict)
+  claim never panics
+
   parameter = @parameter
   @blamed.reserve(conflict.size)
   for term in conflict {
@@ -149,6 +152,45 @@ pub spec fn Step.is_trying(self, problem: Problem, draft: Draft) -> Bool {
       @parameter < row.size
         and (row[@parameter] == draft.values[@parameter] or @untried.has(row[@parameter]))
     }
+  }
+}
+
+// The earlier step now also blames the conflict's other parameters, and has only dropped values
+// that the conflict admits.
+pub spec fn Step.follows_from(self, earlier: Step, conflict: [Term]) -> Bool {
+  @parameter == earlier.parameter
+    and @untried.size <= earlier.untried.size
+    and (every value in @untried { earlier.untried.has(value) })
+    and (every value in earlier.untried {
+      @untried.has(value)
+        or every term in conflict { term.parameter != @parameter or term.admits(value) }
+    })
+    and every term: Term {
+      @blamed.has(term)
+        == (earlier.blamed.has(term) or (conflict.has(term) and term.parameter != @parameter))
+    }
+}
+
+// Neither the value that was tried nor those that were dropped could have led to a legal row.
+pub proof fn loses_no_option(
+  problem: Problem,
+  draft: Draft,
+  tried: Step,
+  conflict: [Term],
+  step: Step,
+) {
+  require tried.is_trying(problem, draft), step.follows_from(tried, conflict)
+  require meets(draft.values, conflict), problem.forbids(conflict)
+  claim step.has_every_option(problem)
+
+  prove every row: List<Size> {
+    if problem.allows(row) and meets(row, step.blamed) {
+      step.parameter < row.size and step.untried.has(row[step.parameter])
+    }
+  } by {
+    prove meets(row, tried.blamed)
+    prove not meets(row, conflict)
+    prove any term in conflict { term.parameter == step.parameter and not term.is_met(row) }
   }
 }
 

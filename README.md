@@ -1,6 +1,6 @@
 # covering
 
-A Stet package that chooses a few combinations of options, in which every feasible pair (or larger group) of values appears. It honors exclusions and required rows, and reports the groups that the exclusions make impossible, even indirectly.
+A Stet package that chooses a few combinations of options, in which every feasible pair (or larger group) of values appears. It honors exclusions, needs, counts and required rows, and reports the groups that no legal row can have, however indirect the reason.
 
 Add it to your project with `stet add DIR local/covering`, where DIR is this folder.
 
@@ -34,6 +34,36 @@ fn main() {
 
 Among the impossible pairs it prints `os=mac, bits=32`, which no exclusion names: a Mac needs clang, and clang needs 64 bits. demo/main.stet is a slightly larger program.
 
+## Needs and counts
+
+A **condition** is a list of choices. A row meets it if, for each parameter that the list names, the row has one of the values listed for that parameter. Every row meets an empty one.
+
+A **need** says that a row that meets one condition has to meet another. It stays right when you add a value, such as a fourth system:
+
+```stet
+// msvc is only on windows.
+model.add_need([compiler.set_to("msvc")], [os.set_to(:windows)])
+
+// Either sanitizer needs a shared build, on linux or on mac.
+model.add_need(
+  [sanitizer.set_to("asan"), sanitizer.set_to("tsan")],
+  [link.set_to("shared"), os.set_to(:linux), os.set_to(:mac)],
+)
+```
+
+A **count** says how many of some choices a row may have, with both ends included. With a condition, it only applies to the rows that meet that:
+
+```stet
+// Every recipe has two or three of the ingredients.
+model.add_count(ingredients.map(each => each.set_to(true)), least: 2, most: 3)
+
+// A hot one has salt or sugar, in either dose, or neither, but not both.
+doses = [salt.set_to("low"), salt.set_to("high"), sugar.set_to("low"), sugar.set_to("high")]
+model.add_count(doses, most: 1, condition: [heat.set_to("on")])
+```
+
+A row is legal if it breaks no exclusion, need or count, in whatever order you gave them. A repeated choice counts once, and a parameter may be in both lists of a rule. Rules that rule out nothing are accepted, and so are rules that contradict each other.
+
 ## Calls
 
 | Call | What it does |
@@ -42,6 +72,8 @@ Among the impossible pairs it prints `os=mac, bits=32`, which no exclusion names
 | `model.add_labeled_parameter(name, values, label_of)` | The same for any other values, such as optionals. `label_of` is a named function that gives each one's text. |
 | `parameter.set_to(value)`, `Choice(name, label)` | Makes a choice, from a value or from text. |
 | `model.exclude(choices)` | Rules out every row that has all of these choices. |
+| `model.add_need(condition, needed)` | Rules out every row that meets the first condition but not the second. |
+| `model.add_count(counted, least, most, condition)` | Rules out every row that meets the condition and has too few or too many of the counted choices. By default the least is 0, there's no most and the condition is empty. |
 | `model.require_row(choices)` | Asks for a row with these choices. The generator fills in any parameters that it leaves out. |
 | `model.generate(strength)` | Returns a table's `rows` and `impossible` groups. The strength is the size of the groups, and is 2 by default. |
 | `parameter.value_in(row)` | Returns the parameter's value in a row, as its own type. |
@@ -49,13 +81,18 @@ Among the impossible pairs it prints `os=mac, bits=32`, which no exclusion names
 
 A row or a group prints as `os=mac, bits=32`, and has a list of `choices` and `has(choice)`. A value is known by its parameter's name and its label, so you can pass an old table's `row.choices` to a new model's `require_row`, to keep those rows as the model grows.
 
-The required rows come first, in their order. **If the exclusions leave no legal row, the table has no rows** and every group is reported, so look at `impossible` before you take an empty run for a pass.
+The required rows come first, in their order. **If no row is legal, the table has no rows** and every group is reported, so look at `impossible` before you take an empty run for a pass.
 
 These fail with a `Refusal`, which prints what's wrong, and leave the model as it was:
 - a required row that no legal row agrees with. The refusal has its position, from 0, and the choices in it that conflict.
 - a repeated parameter name, a parameter with no values, or two values with the same label
 - a choice that the model doesn't have, two values for one parameter in an exclusion or a row, or an empty exclusion
 - a strength that isn't from 1 to the number of parameters, or that makes more than 2^56 groups
+
+`add_need` and `add_count` do the same with a `RuleRefusal`, for:
+- a choice that the model doesn't have
+- a need whose second condition is empty, or a count with no counted choices
+- a negative least, a most below the least, or a least above the number of different parameters that are counted
 
 ## Size and speed
 
@@ -75,30 +112,45 @@ Exclusions that force values cost more than random ones. At strength 2, each of 
 - 2,000 devices that each have one of 200 sellers, which is 398,000 exclusions
 - 280 features that each need three others, or a chain of 200 that each need the one before
 
-With 1,000 features that need each other in those ways, expect minutes or more.
+With 1,000 features that need each other in those ways, expect minutes or more. Those models take about as long when they're written as needs.
+
+A count is never turned into the exclusions that it stands for. At strength 2, with ingredients that are each in or out:
+
+| Ingredients | Counts | Rows | Seconds |
+|-:|-|-:|-:|
+| 60 | exactly 10 | 156 | 0.02 |
+| 100 | at most 3 | 2,452 | 0.3 |
+| 1,000 | exactly 500 | 28 | 0.4 |
+| 30 | at most 6, with at least 2 of the first ten and 3 of the second ten | 77 | 0.6 |
+| 45 | the same, with fifteen in each part | 188 | 18 |
+| 24 | at least 11, and at most 10 | 0 | 9 |
+
+**Rules that overlap may be slow, as tangled exclusions are.** To show that counts on the same parameters leave no room for a group, the search may try every way of meeting them, which takes exponential time, as in the last three rows. Tangled needs can be slower than the same exclusions: 1,200 random ones on 50 parameters of 5 values took 46 seconds, and 1 second as exclusions.
 
 ## What's proved
 
-The claims are on the public calls in covering.stet, in terms of the names and labels that you gave. For any table that `generate` returns, it's proved that:
-- Every row has one value for each parameter, and breaks no exclusion.
+The claims are on the public calls in covering.stet, in terms of the names and labels that you gave. A legal row is defined there from just the lists and numbers that you gave, so a rule forbids just the rows that it says. For any table that `generate` returns, it's proved that:
+- Every row has one value for each parameter, and breaks no exclusion, need or count, even by a cell that no group needs.
 - Every group that some legal row could have is in a row of the table.
 - Every other group is reported. The report has nothing else, has each group once, and follows the order in which the parameters and values were given.
 - The table begins with the required rows, in their order.
 
 It's also proved that:
 - `generate` never loops forever, and refuses a model exactly when the strength is out of range, there are more than 2^56 groups, or a required row is illegal. For an illegal row it names the first, and a part of it that no legal row has.
-- `exclude` and `require_row` record just the choices that they were given, and adding a parameter records just its name and labels. Each is refused exactly in the cases that are listed above, and then changes nothing.
+- `exclude`, `add_need`, `add_count` and `require_row` record just what they were given, and adding a parameter records just its name and labels. Each is refused exactly in the cases that are listed above, and then changes nothing.
 - `set_to` makes the model's choice for a value, and `value_in` gets that value back from any row of the model.
 
 The compiler checks that `generate` reads no clock, random numbers or anything else outside the model, so the same input gives the same table.
 
 The proofs stop here:
-- **They're about calls that don't panic.** The search for a legal row is proved never to panic or run out of stack, however long a chain of exclusions is. Elsewhere, indexes and arithmetic that aren't proved safe are checked at run time, and it's only tested that those checks pass. A model far below the limit on groups can still run out of memory.
+- **They're about calls that don't panic.** The search for a legal row is proved never to panic or run out of stack, however long a chain of exclusions or needs is. Elsewhere, indexes and arithmetic that aren't proved safe are checked at run time, and it's only tested that those checks pass. A model far below the limit on groups can still run out of memory.
 - **Calls that take or return your own values are proved for Int, with the labels that it prints.** Those are `add_parameter`, `add_labeled_parameter`, `set_to`, `value_in` and `find_in`. The same code is only tested with other types and label functions.
 - **The claims count groups by a formula** (engine/counting.stet). That it gives the size of a list of every group is only tested.
 
 These are only tested:
-- the rules in NOTES.md for turns, ties and cells that no group needs, against a plain version of the algorithm on small random models. If an exclusion names an unneeded cell's parameter, that test accepts any legal value there.
+- the rules in NOTES.md for turns, ties and cells that no group needs, against a plain version of the algorithm on small random models. If an exclusion or a rule names an unneeded cell's parameter, that test accepts any legal value there.
 - that the tables are small, and that the generator adds no row that's already there
-- that the three kinds of model that force values, above, take under 20 seconds at those sizes
-- which refusal a mistake in a parameter, an exclusion or a required row gets, and how refusals, rows and groups print
+- that the three kinds of model that force values, above, take under 20 seconds at those sizes, as exclusions and as needs
+- that one count is quick, on drawn models, and that the counts of 60, 100 and 30 ingredients above take under 10 seconds
+- that a refusal's conflict names each choice once
+- which refusal a mistake in a parameter, an exclusion, a rule or a required row gets, and how refusals, rows and groups print

@@ -193,3 +193,12 @@ test "exclusions and required rows still refuse two values of one parameter" {
   expect model.exclude(choices("salt=low salt=high")) fails :two_values(_, _)
   expect model.require_row(choices("salt=low salt=high")) fails :two_values(_, _)
 }
+
+test "a rule doesn't apply to a parameter that's added after it" {
+  var model = Model.new()
+  ingredients = ["a", "b", "c", "d"].map(name => model.add_parameter(name, [false, true]))
+  model.add_count(ingredients.map(each => each.set_to(true)), least: 2, most: 3)
+  late = model.add_parameter("late", [1, 2, 3])
+  rows = model.generate(5).rows
+  expect rows.size == (6 + 4) * 3 and rows.count(row => late.value_in(row) == 3) == 10
+}

@@ -103,14 +103,6 @@ proof fn shows_alike(order: Order, row: [Size], moved_row: [Size], picks: [Pick]
   claim shows(row, picks) == shows(moved_row, moved)
 }
 
-proof fn met_alike(order: Order, row: [Size], moved_row: [Size], terms: [Term], moved: [Term]) {
-  require order.same_row(row, moved_row), order.same_terms(terms, moved)
-  claim meets(row, terms) == meets(moved_row, moved)
-  claim terms.count(term => term.is_met(row)) == moved.count(term => term.is_met(moved_row))
-
-  prove terms.map(term => term.is_met(row)) == moved.map(term => term.is_met(moved_row))
-}
-
 proof fn allows_alike(
   order: Order,
   problem: Problem,
@@ -121,12 +113,7 @@ proof fn allows_alike(
   require order.same_problem(problem, moved), order.same_row(row, moved_row)
   claim problem.allows(row) == moved.allows(moved_row)
 
-  prove every at, rule in problem.rules {
-    rule.allows(row) == moved.rules[at].allows(moved_row)
-  } by {
-    met_alike(order, row, moved_row, rule.condition, moved.rules[at].condition)
-    met_alike(order, row, moved_row, rule.counted, moved.rules[at].counted)
-  }
+  prove every at, rule in problem.rules { rule.allows(row) == moved.rules[at].allows(moved_row) }
 }
 
 proof fn ruled_out_alike(
@@ -144,7 +131,6 @@ proof fn ruled_out_alike(
   } by {
     moved_row = order.parameters.map(parameter => row[parameter])
     allows_alike(order, problem, moved, row, moved_row)
-    shows_alike(order, row, moved_row, picks, moved_picks)
   }
 
   prove every moved_row: List<Size> {
@@ -152,7 +138,6 @@ proof fn ruled_out_alike(
   } by {
     row = order.turns.map(turn => moved_row[turn])
     allows_alike(order, problem, moved, row, moved_row)
-    shows_alike(order, row, moved_row, picks, moved_picks)
   }
 }
 

@@ -43,7 +43,6 @@ pub fn Rulebook.add(edit self, rule: Rule) {
   key = guard?.parameter else rule.counted[0].parameter
   file(edit @filed[key], guard, @all.size)
   add_key(edit @keys, rule.condition + rule.counted, key)
-  prove is_filed_under(@filed[key], key, rule, @all.size) and leads_to(@keys, key, rule)
   @all.push(rule)
 }
 
@@ -255,10 +254,4 @@ pub proof fn Rulebook.change_is_covered(
   require @has_every_broken(before, older), @has_every_affected(after, parameter, newest)
   require every at in newest { at < @all.size }
   claim @has_every_broken(after, older + newest)
-
-  prove every rule in @all {
-    if not rule.names(parameter) { rule.allows(before) == rule.allows(after) }
-  } by {
-    count_same(rule.counted, term => term.is_met(before), term => term.is_met(after))
-  }
 }

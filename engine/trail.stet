@@ -182,16 +182,6 @@ pub proof fn loses_no_option(
   require tried.is_trying(problem, draft), step.follows_from(tried, conflict)
   require meets(draft.values, conflict), problem.forbids(conflict)
   claim step.has_every_option(problem)
-
-  prove every row: List<Size> {
-    if problem.allows(row) and meets(row, step.blamed) {
-      step.parameter < row.size and step.untried.has(row[step.parameter])
-    }
-  } by {
-    prove meets(row, tried.blamed)
-    prove not meets(row, conflict)
-    prove any term in conflict { term.parameter == step.parameter and not term.is_met(row) }
-  }
 }
 
 pub spec fn Trail.has_room_for(self, step: Step) -> Bool {

@@ -1,5 +1,5 @@
 // Large models that need an optimized build, with its speed and its smaller stack. test/stress.sh
-// runs this.
+// runs those with exclusions, and test/stress_rules.sh those with needs and counts.
 
 part counts
 
@@ -177,18 +177,23 @@ fn check_drawn_dependent(seed: Int, wording: Wording) {
   check_dependent(sellers_of, seller_count, wording)
 }
 
-fn main() {
-  check_shared_choice()
-  for wording in Wording.all {
-    check_long_chain(wording)
-    check_master_switch(wording)
-    for shape in Shape.all {
-      for seed in 0..2 { check_needs(shape, seed, wording) }
-    }
-
-    check_dependent(List.filled_by(2000, at => [at / 10].list()), 200, wording)
-    for seed in 0..3 { check_drawn_dependent(seed, wording) }
+fn check_forced_values(wording: Wording) {
+  check_long_chain(wording)
+  check_master_switch(wording)
+  for shape in Shape.all {
+    for seed in 0..2 { check_needs(shape, seed, wording) }
   }
 
-  check_counts()
+  check_dependent(List.filled_by(2000, at => [at / 10].list()), 200, wording)
+  for seed in 0..3 { check_drawn_dependent(seed, wording) }
+}
+
+fn main() {
+  if Env.args().any(argument => argument == "rules") {
+    check_forced_values(:needs)
+    check_counts()
+  } else {
+    check_shared_choice()
+    check_forced_values(:exclusions)
+  }
 }

@@ -4,7 +4,7 @@
 None.
 
 ## Rules that must always hold
-A row is legal if it breaks no exclusion, need or count, in whatever order those and the required rows were given.
+A row is legal if it breaks no exclusion, need or count, in whatever order those and the required rows were given. A row is spare if each of its groups, at the strength that I asked for, is also in some other row of the table.
 
 1. Every row is legal, even in a cell that no group needs, and has one value for each parameter.
 2. Every group of values that could appear in a legal row does appear in some row.
@@ -14,13 +14,17 @@ A row is legal if it breaks no exclusion, need or count, in whatever order those
 6. The same input gives the same table.
 7. A need or a count forbids just the rows that it says. I get the same report, and the same required row is refused, as if I'd excluded each of those rows myself.
 8. A count doesn't cost time or memory by the number of exclusions that it stands for.
+9. The generator adds no spare row.
+10. Every row that I get is in the table as it was grown, with the same values and in the same order. That's the table that I got before spare rows were left out.
 
 ## Other rules
 - A row meets a condition if it has one of the listed values for each parameter that the list names. A row that meets a need's first condition has to meet its second. One that meets a count's condition has to have from the least to the most of the counted choices.
 - A rule is refused when it's added for the first of these that applies: a choice that the model doesn't have (looking at its lists in the order of the arguments), nothing needed or counted, a negative least, a most below the least, or a least above the number of counted parameters.
 - A rule's refusal has a type of its own, so a program that matches every case of `Refusal` still builds.
 - No message blames the exclusions alone for what a rule may have caused. If no row is legal, a refusal says just that, even in a model without rules.
-- A row that's required twice is in the table twice. The generator adds no row that's already there.
+- A required row stays even if it's spare, or if the generator filled in some or all of it. So a row that's required twice is in the table twice. A required row's groups, including those that were filled in, can make an added row spare.
+- Spare rows are left out after the whole table is grown, from the last row to the first. A row goes if it's spare among the rows that are still there.
+- Leaving them out may not take any model that README.md times to more than twice the time of growing its table.
 - A strength that's out of range is refused before too many groups are, and those before an illegal required row.
 - If several required rows are illegal, the refusal names the first. Its conflict may not be the smallest.
 - The same choice may be repeated in any list, and counts once.

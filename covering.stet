@@ -15,6 +15,7 @@ import ./engine/grower { Solution }
 import ./engine/ordering
 import ./engine/problem { Pick, Problem, are_in_order, ascends, is_group, same_picks, shows }
 import ./engine/rule { Rule, Term }
+import ./engine/thinning
 
 // The parameters, exclusions, rules and required rows that a table is generated from. A call that's
 // refused leaves the model as it was.
@@ -314,7 +315,7 @@ pub fn Model.generate(self, strength: Int = 2) -> Table fails Refusal uses nothi
 
   if not 1 <= strength <= @problem.sizes.size { fail :strength_out_of_range(strength) }
 
-  solution = ordering.solve(@problem, strength) catch refusal {
+  grown = ordering.solve(@problem, strength) catch refusal {
     match refusal {
       :too_many_groups => fail :too_many_groups
       :illegal_row(position, picks) => {
@@ -325,6 +326,8 @@ pub fn Model.generate(self, strength: Int = 2) -> Table fails Refusal uses nothi
     }
   }
 
+  kept = thinning.kept_positions(@problem.sizes, strength, grown.rows, @problem.required.size)
+  solution = Solution { rows: kept.map(at => grown.rows[at]), impossible: grown.impossible }
   table = @table_of(solution)
   proof report_is_right(self, strength, solution, table)
   prove every group: List<Choice> {

@@ -25,6 +25,10 @@ fn groups_of(rows: [List<Choice>], strength: Int) -> Set<List<Choice>> {
   groups
 }
 
+fn is_spare(rows: [List<Choice>], at: Size, strength: Int) -> Bool {
+  groups_of(rows[..at] + rows[at + 1..], strength).has_all(groups_of([rows[at]], strength))
+}
+
 fn some_choices(edit rng: random.Rng, columns: [List<Choice>], count: Int) -> List<Choice> {
   var choices = columns.map(column => column[rng.below(column.size)])
   rng.shuffle(edit choices)
@@ -63,6 +67,7 @@ test "a random model's table follows every rule" (seed: u32) {
   for at, choices in required { expect has_all(rows[at], choices) }
   expect Set.of(legal).has_all(Set.of(rows))
   for at in required.size..rows.size { expect not rows[..at].has(rows[at]) }
+  for at in required.size..rows.size { expect not is_spare(rows, at, strength) }
 
   feasible = groups_of(legal, strength)
   impossible = groups_of(every_row(columns), strength).difference(feasible)
@@ -151,4 +156,5 @@ test "rules give the same report or refusal as excluding each row that they forb
   expect rows.all(row => legal.has(row)) and groups_of(rows, strength) == groups_of(legal, strength)
   for at, choices in required { expect has_all(rows[at], choices) }
   for at in required.size..rows.size { expect not rows[..at].has(rows[at]) }
+  for at in required.size..rows.size { expect not is_spare(rows, at, strength) }
 }

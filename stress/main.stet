@@ -1,7 +1,7 @@
 // Large models that need an optimized build, with its speed and its smaller stack. test/stress.sh
 // runs those with exclusions, and test/stress_rules.sh those with needs and counts.
 
-part counts
+part counts, spare
 
 import covering { Choice, Combination, Model, Table }
 import random
@@ -195,5 +195,6 @@ fn main() {
   } else {
     check_shared_choice()
     check_forced_values(:exclusions)
+    check_thinning_times()
   }
 }

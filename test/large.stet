@@ -56,14 +56,21 @@ fn check_orderings() {
   check(rows.all(row => Set.of(row).size == 12), "no row breaks an exclusion")
 
   feasible = 12 * 11 * 10
+  positions = List.filled_by(rows.size, at => at)
+  var has_own_triple = List.filled(rows.size, false)
   for a in 0..12 {
     for b in 0..a {
       for c in 0..b {
-        triples = Set.of(rows.map(row => (row[a], row[b], row[c])))
+        triples = positions.group_by(at => (rows[at][a], rows[at][b], rows[at][c]))
         check(triples.size == feasible, "every feasible triple appears")
+        for _, holders in triples {
+          if holders.size == 1 { has_own_triple[holders[0]] = true }
+        }
       }
     }
   }
+
+  check(not has_own_triple.has(false), "no row is spare")
 
   // There are 220 ways to choose three steps.
   check(table.impossible.size == 220 * (12 * 12 * 12 - feasible), "the other triples are reported")

@@ -15,7 +15,7 @@ import ./engine/grower { Solution }
 import ./engine/ordering
 import ./engine/problem { Pick, Problem, are_in_order, ascends, is_group, same_picks, shows }
 import ./engine/rule { Rule, Term }
-import ./engine/thinning
+import ./engine/thinning { are_kept_rightly, is_own_group }
 
 // The parameters, exclusions, rules and required rows that a table is generated from. A call that's
 // refused leaves the model as it was.
@@ -265,8 +265,9 @@ pub fn Model.require_row(edit self, choices: [Choice]) fails Refusal {
   @required = proof_only(@required + [choices])
 }
 
-// Returns legal rows that between them have every feasible group of `strength` values. The strength
-// has to be from 1 to the number of parameters. If no row is legal, every group is impossible.
+// Returns legal rows that between them have every feasible group of `strength` values. Each row
+// that wasn't required has a group that no other has. The strength has to be from 1 to the number
+// of parameters. If no row is legal, every group is impossible.
 pub fn Model.generate(self, strength: Int = 2) -> Table fails Refusal uses nothing {
   spec is_in_range = 1 <= strength <= @choices.size
   spec is_too_large = is_in_range and has_too_many_groups(@problem.sizes, strength)
@@ -313,6 +314,18 @@ pub fn Model.generate(self, strength: Int = 2) -> Table fails Refusal uses nothi
 
   claim if succeeds { @is_sorted_report(result.impossible) }
 
+  // No row that the generator adds could be struck out without losing a group.
+  claim if succeeds {
+    every at in @required.size..result.rows.size { not @is_spare(strength, result, at) }
+  }
+
+  // The rows are those that were grown, in their order, and the later of two is the one to go.
+  claim if succeeds {
+    if ordering.solve(@problem, Size(strength)) returns grown {
+      any kept: List<Size> { @is_thinned(strength, grown.rows, kept, result) }
+    }
+  }
+
   if not 1 <= strength <= @problem.sizes.size { fail :strength_out_of_range(strength) }
 
   grown = ordering.solve(@problem, strength) catch refusal {
@@ -326,9 +339,15 @@ pub fn Model.generate(self, strength: Int = 2) -> Table fails Refusal uses nothi
     }
   }
 
+  spec grown_rows = grown.rows
   kept = thinning.kept_positions(@problem.sizes, strength, grown.rows, @problem.required.size)
   solution = Solution { rows: kept.map(at => grown.rows[at]), impossible: grown.impossible }
   table = @table_of(solution)
+  prove @is_thinned(strength, grown_rows, kept, table)
+  prove every at in @required.size..table.rows.size { not @is_spare(strength, table, at) } by {
+    is_not_spare(self, strength, grown_rows, kept, table, at)
+  }
+
   proof report_is_right(self, strength, solution, table)
   prove every group: List<Choice> {
     if @is_group(strength, group) {
@@ -608,6 +627,28 @@ spec fn Table.reports(self, group: [Choice]) -> Bool {
   any reported in @impossible {
     has_all(reported.choices, group) and has_all(group, reported.choices)
   }
+}
+
+// Each of the row's groups is also in some other row.
+spec fn Model.is_spare(self, strength: Int, table: Table, at: Int) -> Bool {
+  every group: List<Choice> {
+    if @is_group(strength, group) and has_all(table.rows[at].choices, group) {
+      any other, row in table.rows { other != at and has_all(row.choices, group) }
+    }
+  }
+}
+
+// The table has the grown rows at these positions, which are the ones that should stay.
+spec fn Model.is_thinned(
+  self,
+  strength: Int,
+  grown: [List<Size>],
+  kept: [Size],
+  table: Table,
+) -> Bool {
+  are_kept_rightly(@problem.sizes, strength, grown, @required.size, kept)
+    and kept.size == table.rows.size
+    and every at, position in kept { @same_row(grown[position], table.rows[at].choices) }
 }
 
 // Each group's choices, and the groups themselves, follow the order in which the parameters and

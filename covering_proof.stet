@@ -262,6 +262,32 @@ proof fn is_accounted_for(
   }
 }
 
+proof fn is_not_spare(
+  model: Model,
+  strength: Int,
+  grown: [List<Size>],
+  kept: [Size],
+  table: Table,
+  at: Int,
+) {
+  require model.is_thinned(strength, grown, kept, table), model.required.size <= at < kept.size
+  claim not model.is_spare(strength, table, at)
+
+  prove kept[at] >= model.required.size
+  prove every picks: List<Pick> {
+    if is_group(model.problem.sizes, strength, picks)
+        and is_own_group(grown, kept, kept[at], picks) {
+      not model.is_spare(strength, table, at)
+    }
+  } by {
+    group = picks.map(pick => model.choices[pick.parameter][pick.value])
+    groups_alike(model, strength, picks, group)
+    prove every other, row in table.rows { has_all(row.choices, group) == (other == at) } by {
+      shows_alike(model, grown[kept[other]], row.choices, picks, group)
+    }
+  }
+}
+
 // A parameter finds its value in any legal row of its model, and it's the value that the row's
 // choice was made from.
 pub proof fn value_is_found(

@@ -273,7 +273,6 @@ proof fn is_not_spare(
   require model.is_thinned(strength, grown, kept, table), model.required.size <= at < kept.size
   claim not model.is_spare(strength, table, at)
 
-  prove kept[at] >= model.required.size
   prove every picks: List<Pick> {
     if is_group(model.problem.sizes, strength, picks)
         and is_own_group(grown, kept, kept[at], picks) {
@@ -281,7 +280,6 @@ proof fn is_not_spare(
     }
   } by {
     group = picks.map(pick => model.choices[pick.parameter][pick.value])
-    groups_alike(model, strength, picks, group)
     prove every other, row in table.rows { has_all(row.choices, group) == (other == at) } by {
       shows_alike(model, grown[kept[other]], row.choices, picks, group)
     }

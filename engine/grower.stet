@@ -409,7 +409,7 @@ spec fn Grower.added_only_under(self, earlier: Grower, prefix: [Pick]) -> Bool {
 }
 
 // A pick's parameter has to be high enough for the picks after it to have lower ones.
-pub proof fn leaves_room(picks: [Pick], at: Int) {
+proof fn leaves_room(picks: [Pick], at: Int) {
   require descends(picks), 0 <= at < picks.size
   claim picks[at].parameter >= picks.size - 1 - at
   decreases picks.size - at

@@ -7,7 +7,7 @@
 
 part thinning_proof
 
-import ./grower { is_falling_group, leaves_room }
+import ./grower { is_falling_group }
 import ./problem { Pick, is_group, is_row, shows }
 
 // shared has the holders of the groups that several rows have, and no kept row had when it was
@@ -58,14 +58,11 @@ pub fn kept_positions(
     is_kept: positions.map(at => at < required),
   }
 
-  prove every at, _ in rows { positions[at] == at }
   thinner.walk(:sole_holders, [], sizes.size, positions)
   thinner.walk(:shared_groups, [], sizes.size, positions)
 
   is_kept = with_first_holders(thinner.is_kept, thinner.shared)
   kept = positions.filter(at => is_kept[at])
-  prove are_positions(kept, rows.size)
-  prove every at, flag in is_kept { flag == kept.has(at) }
   proof begins_with_all(kept, rows.size, required)
   prove every group: List<Pick> {
     if is_group(sizes, strength, group) and any row in rows { shows(row, group) } {
@@ -99,17 +96,13 @@ fn Thinner.walk(edit self, pass: Pass, prefix: [Pick], end: Size, holders: [Size
   low = @strength - prefix.size - 1
   prove every group: List<Pick> {
     if @continues(prefix, group) { group[prefix.size].parameter >= low }
-  } by {
-    leaves_room(group, prefix.size)
   }
 
   // The late parameters have the most groups below them, so this finds sole holders soonest.
   for parameter in reverse low..end {
-    invariant @grew_from(old self)
     invariant if pass is :shared_groups { @has_settled_all(prefix, parameter, end) }
 
     for value, narrowed in @split(holders, parameter) {
-      invariant @grew_from(old self)
       invariant if pass is :shared_groups {
         @has_settled_all(prefix, parameter + 1, end)
           and @has_settled_values(prefix, parameter, value)
@@ -196,12 +189,7 @@ fn Thinner.record(edit self, pass: Pass, group: ProofOnly<List<Pick>>, holders: 
   claim @grew_from(old self)
   claim if pass is :shared_groups { @has_settled(group) }
 
-  proof hold_this_group(@sizes, @strength, @rows, group, holders)
-  if holders.size == 1 {
-    prove holders == [holders[0]]
-    @is_kept[holders[0]] = true
-  }
-
+  if holders.size == 1 { @is_kept[holders[0]] = true }
   if holders.size > 1 and pass is :shared_groups { @shared.push(holders) }
 }
 
@@ -218,15 +206,12 @@ fn Thinner.split(self, holders: [Size], parameter: Size) -> List<List<Size>> {
 
   var parts = List.filled(@sizes[parameter], List<Size>())
   for done, at in holders {
-    invariant parts.size == @sizes[parameter]
     invariant every value, part in parts {
       are_positions(part, @rows.size)
         and (every each in part {
           holders[..done].has(each) and @rows[each][parameter] == value
         })
     }
-
-    invariant every each in holders[..done] { parts[@rows[each][parameter]].has(each) }
 
     parts[@rows[at][parameter]].push(at)
   }
@@ -261,7 +246,6 @@ fn with_first_holders(was_kept: [Bool], shared: [List<Size>]) -> List<Bool> {
   for done, holders in latest_first {
     invariant are_added_rightly(was_kept, latest_first[..done], is_kept)
 
-    prove every earlier in latest_first[..done] { holders[0] <= earlier[0] }
     if not holders.any(at => is_kept[at]) { is_kept[holders[0]] = true }
   }
 

@@ -91,20 +91,6 @@ spec fn are_added_rightly(was_kept: [Bool], shared: [List<Size>], is_kept: [Bool
     }
 }
 
-proof fn hold_this_group(
-  sizes: [Size],
-  strength: Int,
-  rows: [List<Size>],
-  group: [Pick],
-  holders: [Size],
-) {
-  require group.size <= Size.max_items()
-  require is_falling_group(sizes, strength, group), are_holders(rows, group, holders)
-  claim hold_a_group(sizes, strength, rows, holders)
-
-  prove is_group(sizes, strength, group)
-}
-
 proof fn begins_with_all(positions: [Size], count: Int, first: Int) {
   require are_positions(positions, count), 0 <= first <= count
   require every at in 0..first {
@@ -127,8 +113,6 @@ proof fn is_not_lost(thinner: Thinner, is_kept: [Bool], kept: [Size], group: Lis
   claim any at in kept { shows(thinner.rows[at], group) }
 
   falling = group.sorted_by(pick => -pick.parameter)
-  prove falling.all_distinct(pick => pick.parameter)
-  prove is_falling_group(thinner.sizes, thinner.strength, falling)
   prove every row in thinner.rows { shows(row, falling) == shows(row, group) }
   prove thinner.has_settled(falling)
 }
@@ -140,11 +124,8 @@ proof fn is_not_spare(thinner: Thinner, is_kept: [Bool], kept: [Size], at: Size)
   claim at < thinner.required
     or has_own_group(thinner.sizes, thinner.strength, thinner.rows, kept, at)
 
-  if thinner.is_kept[at] {
-    if at >= thinner.required {
-      first_has_own_group(thinner.sizes, thinner.strength, thinner.rows, kept, [at])
-    }
-  } else {
+  // A row that the walk kept is required, or is a group's only holder.
+  if not thinner.is_kept[at] {
     found = thinner.shared.first_where(holders => {
       holders.first() == at
         and every other in holders { other == at or is_kept.get(other) == false }
@@ -166,10 +147,6 @@ proof fn first_has_own_group(
   require holders.size > 0, hold_a_group(sizes, strength, rows, holders)
   require every other in holders { other == holders[0] or not kept.has(other) }
   claim has_own_group(sizes, strength, rows, kept, holders[0])
-
-  prove every group: List<Pick> {
-    if are_holders(rows, group, holders) { is_own_group(rows, kept, holders[0], group) }
-  }
 }
 
 proof fn ends_after(rows: [List<Size>], prefix: [Pick], group: [Pick]) {

@@ -64,6 +64,12 @@ model.add_count(doses, most: 1, condition: [heat.set_to("on")])
 
 A row is legal if it breaks no exclusion, need or count, in whatever order you gave them. A repeated choice counts once, and a parameter may be in both lists of a rule. Rules that rule out nothing are accepted, and so are rules that contradict each other.
 
+## Spare rows
+
+A row is **spare** if each of its groups, at the strength that you asked for, is also in some other row of the table. The generator adds no spare row. It grows the whole table, and then goes from the last row to the first and leaves out each one that's spare among those still there. So where there's a choice, the later row goes. Four parameters of three values each get 11 rows, since the others have every pair in the first of the 12 that were grown.
+
+The rows that stay keep their values and their order. No cell is changed to make a row spare, so the table still may not be the smallest. **A required row always stays,** even if it's spare or you left some of it for the generator to fill in.
+
 ## Calls
 
 | Call | What it does |
@@ -96,16 +102,16 @@ These fail with a `Refusal`, which prints what's wrong, and leave the model as i
 
 ## Size and speed
 
-The table is grown one parameter at a time (the IPOG algorithm), beginning with those that have the most values. It's small, but may not be the smallest. Time and memory climb steeply with the strength, tangled exclusions can take exponential time, and nothing limits either. These are from bench/main.stet, on one core, with random exclusions:
+The table is grown one parameter at a time (the IPOG algorithm), beginning with those that have the most values. It's small, but may not be the smallest. Leaving out its spare rows adds up to 40% to the time of the models that are timed here, and usually under 10%. Time and memory climb steeply with the strength, tangled exclusions can take exponential time, and nothing limits either. These are from bench/main.stet, on one core, with random exclusions:
 
 | Parameters | Values | Strength | Exclusions | Rows | Seconds |
 |-:|-:|-:|-:|-:|-:|
 | 1,000 | 4 | 2 | 2,000 | 86 | 0.3 |
 | 100 | 4 | 3 | 100 | 407 | 0.5 |
-| 50 | 4 | 4 | 0 | 1,896 | 3 |
-| 15 | 4 | 6 | 10 | 22,348 | 3 |
-| 100 | 2 | 2 | 380, of three choices each | 56 | 3 |
-| 3 | 1,000 | 2 | 1,000 | 1,160,703 | 6 |
+| 50 | 4 | 4 | 0 | 1,895 | 3 |
+| 15 | 4 | 6 | 10 | 22,325 | 4 |
+| 100 | 2 | 2 | 380, of three choices each | 53 | 3 |
+| 3 | 1,000 | 2 | 1,000 | 1,160,701 | 6 |
 
 Exclusions that force values cost more than random ones. At strength 2, each of these takes a second or two (stress/main.stet):
 - one switch that turns 250 options off
@@ -118,11 +124,11 @@ A count is never turned into the exclusions that it stands for. At strength 2, w
 
 | Ingredients | Counts | Rows | Seconds |
 |-:|-|-:|-:|
-| 60 | exactly 10 | 156 | 0.02 |
-| 100 | at most 3 | 2,452 | 0.3 |
+| 60 | exactly 10 | 150 | 0.02 |
+| 100 | at most 3 | 2,451 | 0.4 |
 | 1,000 | exactly 500 | 28 | 0.4 |
-| 30 | at most 6, with at least 2 of the first ten and 3 of the second ten | 77 | 0.6 |
-| 45 | the same, with fifteen in each part | 188 | 18 |
+| 30 | at most 6, with at least 2 of the first ten and 3 of the second ten | 74 | 0.6 |
+| 45 | the same, with fifteen in each part | 181 | 18 |
 | 24 | at least 11, and at most 10 | 0 | 9 |
 
 **Rules that overlap may be slow, as tangled exclusions are.** To show that counts on the same parameters leave no room for a group, the search may try every way of meeting them, which takes exponential time, as in the last three rows. Tangled needs can be slower than the same exclusions: 1,200 random ones on 50 parameters of 5 values took 46 seconds, and 1 second as exclusions.
@@ -134,6 +140,8 @@ The claims are on the public calls in covering.stet, in terms of the names and l
 - Every group that some legal row could have is in a row of the table.
 - Every other group is reported. The report has nothing else, has each group once, and follows the order in which the parameters and values were given.
 - The table begins with the required rows, in their order.
+- No row after those is spare, so none repeats another row.
+- The rows are some of those that were grown, with the same values and in the same order. Each one that stays, and wasn't required, has a group that's in no earlier row that was grown and no later one that stays. So it's the later row that goes.
 
 It's also proved that:
 - `generate` never loops forever, and refuses a model exactly when the strength is out of range, there are more than 2^56 groups, or a required row is illegal. For an illegal row it names the first, and a part of it that no legal row has.
@@ -148,8 +156,9 @@ The proofs stop here:
 - **The claims count groups by a formula** (engine/counting.stet). That it gives the size of a list of every group is only tested.
 
 These are only tested:
-- the rules in NOTES.md for turns, ties and cells that no group needs, against a plain version of the algorithm on small random models. If an exclusion or a rule names an unneeded cell's parameter, that test accepts any legal value there.
-- that the tables are small, and that the generator adds no row that's already there
+- the rules in NOTES.md for turns, ties and cells that no group needs, by comparing the grown table with a plain version of the algorithm on small random models. If an exclusion or a rule names an unneeded cell's parameter, that test accepts any legal value there.
+- that the tables are small
+- that leaving spare rows out takes less time than growing the table, on four models like those in the first table above. The others were timed by hand.
 - that the three kinds of model that force values, above, take under 20 seconds at those sizes, as exclusions and as needs
 - that one count is quick, on drawn models, and that the counts of 60, 100 and 30 ingredients above take under 10 seconds
 - that a refusal's conflict names each choice once

@@ -7,7 +7,7 @@ import ../engine/ordering
 import ../engine/problem { Pick, Problem }
 import ../engine/thinning
 
-// The models here spend at most a fifth as long on thinning as on growing.
+// The models here spend at most about a quarter as long on thinning as on growing.
 fn check_thinning_time(parameters: Size, values: Size, strength: Size, exclusion_count: Size) {
   var rng = random.new(1)
   positions = List.filled_by(parameters, at => Size(at))

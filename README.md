@@ -141,7 +141,7 @@ The claims are on the public calls in covering.stet, in terms of the names and l
 - Every other group is reported. The report has nothing else, has each group once, and follows the order in which the parameters and values were given.
 - The table begins with the required rows, in their order.
 - No row after those is spare, so none repeats another row.
-- The rows are some of those that were grown, with the same values and in the same order. Each one that stays, and wasn't required, has a group that's in no earlier row that was grown and no later one that stays. So it's the later row that goes.
+- When spare rows are left out, the rest keep their values and their order. Where there's a choice of which row goes, the later one does.
 
 It's also proved that:
 - `generate` never loops forever, and refuses a model exactly when the strength is out of range, there are more than 2^56 groups, or a required row is illegal. For an illegal row it names the first, and a part of it that no legal row has.
@@ -151,7 +151,8 @@ It's also proved that:
 The compiler checks that `generate` reads no clock, random numbers or anything else outside the model, so the same input gives the same table.
 
 The proofs stop here:
-- **They're about calls that don't panic.** The search for a legal row is proved never to panic or run out of stack, however long a chain of exclusions or needs is. Elsewhere, indexes and arithmetic that aren't proved safe are checked at run time, and it's only tested that those checks pass. A model far below the limit on groups can still run out of memory.
+- **They're about calls that don't panic.** The search for a legal row is proved never to panic or run out of stack, however long a chain of exclusions or needs is. Elsewhere, indexes and arithmetic that aren't proved safe are checked at run time, and it's only tested that those checks pass.
+- **They say nothing about time or memory.** A small model can take minutes or more, even with just one count (see REVIEWS.md), and one far below the limit on groups can still run out of memory.
 - **Calls that take or return your own values are proved for Int, with the labels that it prints.** Those are `add_parameter`, `add_labeled_parameter`, `set_to`, `value_in` and `find_in`. The same code is only tested with other types and label functions.
 - **The claims count groups by a formula** (engine/counting.stet). That it gives the size of a list of every group is only tested.
 
@@ -160,6 +161,7 @@ These are only tested:
 - that the tables are small
 - that leaving spare rows out takes less time than growing the table, on four models like those in the first table above. The others were timed by hand.
 - that the three kinds of model that force values, above, take under 20 seconds at those sizes, as exclusions and as needs
-- that one count is quick, on drawn models, and that the counts of 60, 100 and 30 ingredients above take under 10 seconds
+- that one count takes under 20 seconds at strength 2, on random models with 40 parameters and fewer than 10 exclusions
+- that the counts of 60, 100 and 30 ingredients above take under 10 seconds
 - that a refusal's conflict names each choice once
 - which refusal a mistake in a parameter, an exclusion, a rule or a required row gets, and how refusals, rows and groups print

@@ -1,7 +1,8 @@
 // Large models that need an optimized build, with its speed and its smaller stack. test/stress.sh
-// runs those with exclusions, and test/stress_rules.sh those with needs and counts.
+// runs those with exclusions, and each test/stress_NAME.sh runs the ones that main has for its
+// name.
 
-part counts, spare
+part chains, counts, plans, spare
 
 import covering { Choice, Combination, Model, Table }
 import random
@@ -192,6 +193,8 @@ fn main() {
   if Env.args().any(argument => argument == "rules") {
     check_forced_values(:needs)
     check_counts()
+  } else if Env.args().any(argument => argument == "chains") {
+    check_chains()
   } else {
     check_shared_choice()
     check_forced_values(:exclusions)

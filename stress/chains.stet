@@ -84,6 +84,66 @@ fn check_tree(tree: Tree, wording: Wording, seed: Int) -> Size {
 const versions = Tree { width: 31, values: 20, children: 2, gap: 1 }
 const same_release = Tree { width: 8, values: 100, children: 1, gap: 0 }
 
+// A parameter's value may be from `below` under its parent's to `above` over it.
+data Branch { parent: Int, below: Int, above: Int }
+
+// Returns how far p(to) can be above p(from). Each branch's parent comes before it.
+fn most_rise(branches: [Branch], from: Int, to: Int) -> Int {
+  var low = from, high = to, rise = 0
+  while low != high {
+    if low > high {
+      rise += branches[low].below
+      low = branches[low].parent
+    } else {
+      rise += branches[high].above
+      high = branches[high].parent
+    }
+  }
+
+  rise
+}
+
+// Any tree has to be quick, from a chain to a bush, with any mix of links that say "the same",
+// "close", "at least as high" and "at most as high".
+fn check_drawn_tree(seed: Int, wording: Wording) {
+  var rng = random.new(seed)
+  width = Size(8 + rng.below(24))
+  var plan = Plan { width, values: 500 / width }
+  reach = 1 + rng.below(2) * rng.below(width)
+  gaps = rng.sample([0, 0, 1, 1, 2, 3, plan.values], 3)
+  var branches: List<Branch> = [Branch { parent: 0, below: 0, above: 0 }]
+  for at in 1..width {
+    parent = at - 1 - rng.below(min(at, reach))
+    branch = Branch { parent, below: gaps[rng.below(3)], above: gaps[rng.below(3)] }
+    if rng.below(2) == 0 {
+      plan.link(wording, parent, at, (a, b) => -branch.below <= b - a <= branch.above)
+    } else {
+      plan.link(wording, at, parent, (b, a) => -branch.below <= b - a <= branch.above)
+    }
+
+    branches.push(branch)
+  }
+
+  _ = plan.check_pairs("a drawn tree, as {wording}", seed, (i, a, j, b) => {
+    b - a > most_rise(branches, i, j) or a - b > most_rise(branches, j, i)
+  })
+}
+
+fn check_other_chains() {
+  for at, wording in Wording.all {
+    seed = at + 1
+    _ = check_ramp(20, 10, wording, seed)
+    _ = check_ramp(12, 20, wording, seed)
+    _ = check_tree(same_release, wording, seed)
+    for gap in [1, 3] {
+      _ = check_close_chain(gap, wording, seed)
+      _ = check_tree(Tree { ..versions, gap }, wording, seed)
+    }
+  }
+
+  for seed in 1..=12 { check_drawn_tree(seed, Wording.all[seed % 2]) }
+}
+
 fn check_chains() {
   check(check_ramp(20, 10, :needs, 0) == 8550, "the falling pairs are reported")
   check(check_ramp(12, 20, :needs, 0) == 12_540, "the falling pairs are reported")

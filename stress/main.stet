@@ -195,6 +195,7 @@ fn main() {
     check_counts()
   } else if Env.args().any(argument => argument == "chains") {
     check_chains()
+    check_other_chains()
   } else {
     check_shared_choice()
     check_forced_values(:exclusions)

@@ -20,7 +20,7 @@ pub fn Draft.has_room_for(self, pick: Pick) -> Bool {
   not @is_fixed[pick.parameter] or @values[pick.parameter] == pick.value
 }
 
-// Returns the draft's own pick for each term's parameter.
+// Returns the draft's own pick for each parameter that the terms name.
 pub fn Draft.picks_for(self, terms: [Term]) -> List<Pick> {
   proved require @settles(terms)
   claim never panics
@@ -29,7 +29,8 @@ pub fn Draft.picks_for(self, terms: [Term]) -> List<Pick> {
     if shows(row, result) { meets(row, terms) }
   }
 
-  terms.map(term => Pick { parameter: term.parameter, value: @values[term.parameter] })
+  picks = terms.map(term => Pick { parameter: term.parameter, value: @values[term.parameter] })
+  Set.of(picks).keys()
 }
 
 // The claims are written in these terms, which are never compiled.

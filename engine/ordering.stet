@@ -46,9 +46,7 @@ pub fn solve(problem: Problem, strength: Size) -> Solution fails Refusal {
   reordered = order.reordered(problem)
   proof order_is_ignored(reordered.sizes, problem.sizes, strength)
   solution = grower.grow(reordered, strength) catch :illegal_row(at, blamed) {
-    // A rule that has a parameter in both of its lists may blame it twice.
-    var picks = order.restored_picks(blamed)
-    picks.dedup()
+    picks = order.restored_picks(blamed)
     proof ruled_out_alike(order, problem, reordered, picks, blamed)
     prove every each in 0..=at {
       problem.rules_out(problem.required[each]) == reordered.rules_out(reordered.required[each])

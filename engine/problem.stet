@@ -52,6 +52,13 @@ pub spec fn Problem.forbids(self, terms: [Term]) -> Bool {
   every row: List<Size> { not (@allows(row) and meets(row, terms)) }
 }
 
+// The term is about one of the parameters, and no legal row that has the pick meets it.
+pub spec fn Problem.separates(self, pick: Pick, term: Term) -> Bool {
+  term.parameter < @sizes.size and every row: List<Size> {
+    not (@allows(row) and shows(row, [pick]) and term.is_met(row))
+  }
+}
+
 // The required row at this position is illegal, and none before it is.
 pub spec fn Problem.is_first_illegal(self, position: Int) -> Bool {
   0 <= position < @required.size

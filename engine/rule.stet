@@ -40,6 +40,16 @@ pub fn Term.admits(self, value: Size) -> Bool {
   is_listed != @is_negated
 }
 
+pub fn Term.negated(self) -> Term { Term { ..self, is_negated: not @is_negated } }
+
+// Returns the values that the term admits, of a parameter that has this many.
+pub fn Term.values_below(self, size: Size) -> List<Size> {
+  claim every value: Size { result.has(value) == (value < size and @admits(value)) }
+
+  if @values is :one(only) and not @is_negated and only < size { return [only] }
+  List.filled_by(size, value => Size(value)).filter(value => @admits(value))
+}
+
 pub fn Rule.names(self, parameter: Size) -> Bool {
   @condition.any(term => term.parameter == parameter)
     or @counted.any(term => term.parameter == parameter)

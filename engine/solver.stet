@@ -7,6 +7,7 @@
 
 import ./bans { Bans }
 import ./draft { Draft }
+import ./links { Clashes }
 import ./problem { Pick, Problem, has_picks, is_row, shows }
 import ./rule { Term, meets }
 import ./rulebook { Rulebook }
@@ -28,7 +29,8 @@ data Conflict { picks: List<Pick> }
 type Move = finish | retreat(List<Term>) | decide(Size)
 
 // The bans are the exclusions, and then the conflicts that were learned.
-pub type Solver { pub readonly problem: Problem, bans: Bans, rules: Rulebook }
+pub type Solver { pub readonly problem: Problem, bans: Bans, rules: Rulebook, clashes: Clashes }
+  claim @clashes.problem == @problem
   claim @bans.fits(@problem.sizes) and @problem.exclusions.is_prefix_of(@bans.all)
   claim @rules.fits(@problem.sizes) and @rules.all == @problem.rules
   claim every ban in @bans.all { @problem.rules_out(ban) }
@@ -43,7 +45,7 @@ pub fn Solver.new(take problem: Problem) -> Solver {
   var rules = Rulebook(problem.sizes)
   for rule in problem.rules { rules.add(rule) }
 
-  Solver { problem, bans, rules }
+  Solver { clashes: Clashes(problem), problem, bans, rules }
 }
 
 // Returns a legal row with nothing fixed, or none if no row is legal.
@@ -117,6 +119,10 @@ pub fn Solver.fix(edit self, edit draft: Draft, picks: [Pick]) -> Outcome {
     return :solved
   }
 
+  for pick in picks {
+    if @clashes.conflict(trial, pick) is some(terms) { return :conflict(trial.picks_for(terms)) }
+  }
+
   draft = @repaired(trial, suspects, suspect_rules) catch conflict {
     return :conflict(conflict.picks)
   }
@@ -144,7 +150,7 @@ fn Solver.repaired(
   claim terminates
 
   var trail = Trail(draft, proof_only(@problem))
-  var suspects = List<Size>(), suspect_rules = List<Size>()
+  var suspects = List<Size>(), suspect_rules = List<Size>(), clash: List<Term>? = none
   loop {
     invariant @problem == old @problem and trail.problem == @problem and trail.start == old draft
     invariant @has_every_broken(trail.draft.values, suspects + newest)
@@ -162,6 +168,8 @@ fn Solver.repaired(
       move = move.with_breach(trail.draft, breach)
     }
 
+    if clash.take() is some(conflict) { move = :retreat(conflict) }
+
     step = match take move {
       :finish => return trail.finish()
       :retreat(conflict) => @back_up(edit trail, conflict)
@@ -170,6 +178,7 @@ fn Solver.repaired(
 
     spec before = trail.draft.values
     pick = trail.push(step)
+    clash = @clashes.conflict(trail.draft, pick)
     newest = @bans.broken_with(trail.draft.values, pick)
     newest_rules = @rules.suspects_with(trail.draft.values, pick)
     proof @rules.change_is_covered(
@@ -319,13 +328,14 @@ fn Solver.values_left(self, draft: Draft, parameter: Size, limit: Int) -> Size {
   count
 }
 
-// Whether the pick would break a ban whose other picks are all fixed.
+// Whether the pick would clash with a fixed value, or break a ban whose other picks are all fixed.
 fn Solver.is_dead_end(self, draft: Draft, pick: Pick) -> Bool {
   proved require is_row(@problem.sizes, draft.values) and draft.is_fixed.size == draft.values.size
   proved require pick.parameter < @problem.sizes.size
     and pick.value < @problem.sizes[pick.parameter]
   claim never panics
 
+  if @clashes.find(draft, pick) is not none { return true }
   for at in @bans.broken_with(draft.values, pick) {
     if @bans.all[at].all(other => other == pick or draft.has(other)) { return true }
   }
@@ -334,7 +344,8 @@ fn Solver.is_dead_end(self, draft: Draft, pick: Pick) -> Bool {
 }
 
 // Returns all of a parameter's values, ending with the first of those that would break the fewest
-// bans, and come closest to following the rules.
+// bans, and come closest to following the rules. Those that clash with a fixed value are tried
+// last.
 fn Solver.values_to_try(self, draft: Draft, parameter: Size) -> List<Size> {
   proved require parameter < @problem.sizes.size and is_row(@problem.sizes, draft.values)
   claim never panics
@@ -342,6 +353,7 @@ fn Solver.values_to_try(self, draft: Draft, parameter: Size) -> List<Size> {
 
   costs = List.filled_by(@problem.sizes[parameter], value => {
     pick = Pick { parameter, value }
+    if @clashes.find(draft, pick) is not none { return i128.max_value() }
     @bans.broken_with(draft.values, pick).size + @rules.excess_with(draft.values, pick)
   })
 

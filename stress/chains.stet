@@ -28,6 +28,18 @@ fn check_ramp(width: Size, values: Size, wording: Wording, seed: Int) -> Size {
   ramp(width, values, wording).check_pairs(name, seed, (_, a, _, b) => a > b)
 }
 
+// Each step has to be higher than the one before, so many values are impossible by themselves.
+fn check_strict_ramp(wording: Wording, seed: Int) {
+  var plan = Plan { width: 20, values: 30 }
+  for at in 1..20 {
+    plan.link(wording, at - 1, at, (a, b) => a < b or a == 29)
+    plan.exclusions.push([set(at - 1, 29)])
+  }
+
+  name = "a strict ramp, as {wording}"
+  _ = plan.check_pairs(name, seed, (i, a, j, b) => not 0 <= a - i <= b - j <= 10)
+}
+
 fn check_ramp_with_required_rows() {
   var model = ramp(20, 10, :needs).model(0)
   report = generate_quickly(model, limit: 10s).impossible
@@ -134,6 +146,7 @@ fn check_other_chains() {
     seed = at + 1
     _ = check_ramp(20, 10, wording, seed)
     _ = check_ramp(12, 20, wording, seed)
+    check_strict_ramp(wording, seed)
     _ = check_tree(same_release, wording, seed)
     for gap in [1, 3] {
       _ = check_close_chain(gap, wording, seed)

@@ -244,13 +244,24 @@ fn Solver.back_up(edit self, edit trail: Trail, take conflict: List<Term>) -> St
     prove @problem.forbids(step.blamed)
 
     // A conflict that one step finds is cheaper to find again than to check at every step.
-    if step.has_failed_deeper and step.blamed.size <= max_learned_size {
+    if step.has_failed_deeper and is_worth_learning(step.blamed) {
       @bans.add(trail.draft.picks_for(step.blamed))
     }
 
     conflict = step.blamed
     is_from_deeper = true
   }
+}
+
+// Whether the conflict names few enough parameters. Rules may blame many terms of the same one.
+fn is_worth_learning(conflict: [Term]) -> Bool {
+  var parameters = List<Size>()
+  for term in conflict {
+    parameters.push_unique(term.parameter)
+    if parameters.size > max_learned_size { return false }
+  }
+
+  true
 }
 
 // Looks at the last suspects, and drops those that aren't broken. Of their free parameters it

@@ -108,3 +108,22 @@ test "values that a condition treats alike aren't retried" {
   var draft = solver.blank_draft() else panic("all ones is legal")
   expect solver.fix(edit draft, [pick(0, 0)]) == :conflict([pick(0, 0)])
 }
+
+test "a dead end is learned even if it blames several terms of one parameter" {
+  // Each of twenty values has to be at least the one before. That's said by counts, which aren't
+  // followed as links are, so without learning the search would try every rising run.
+  var rules = List<Rule>()
+  for at in 1..20 {
+    for value in 1..20 {
+      lower = Term.among(at, Set.of(List.filled_by(value, each => Size(each))))
+      counted: List<Term> = [Term.of(pick(at - 1, value)), lower]
+      rules.push(Rule { condition: [], counted, least: 0, most: 1 })
+    }
+  }
+
+  var solver = Solver(Problem { sizes: List.filled(20, Size(20)), exclusions: [], rules })
+  var draft = solver.blank_draft() else panic("all zeros is legal")
+  ends = [pick(0, 5), pick(19, 4)]
+  :conflict(blamed) = solver.fix(edit draft, ends) else panic("no conflict")
+  expect Set.of(blamed) == Set.of(ends)
+}

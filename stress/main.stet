@@ -2,7 +2,7 @@
 // runs those with exclusions, and each test/stress_NAME.sh runs the ones that main has for its
 // name.
 
-part chains, counts, plans, spare
+part chains, counts, kinds, plans, spare
 
 import covering { Choice, Combination, Model, Table }
 import random
@@ -196,6 +196,9 @@ fn main() {
   } else if Env.args().any(argument => argument == "chains") {
     check_chains()
     check_other_chains()
+  } else if Env.args().any(argument => argument == "kinds") {
+    check_kinds()
+    for seed in 1..=60 { check_drawn_recipe(seed) }
   } else {
     check_shared_choice()
     check_forced_values(:exclusions)

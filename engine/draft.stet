@@ -15,6 +15,11 @@ pub fn Draft.has_all(self, picks: [Pick]) -> Bool {
   picks.all(pick => @has(pick))
 }
 
+// Whether a fixed value meets the term.
+pub fn Draft.meets(self, term: Term) -> Bool {
+  @is_fixed[term.parameter] and term.admits(@values[term.parameter])
+}
+
 // Whether the pick agrees with what's fixed. An exclusion or a rule may still rule it out.
 pub fn Draft.has_room_for(self, pick: Pick) -> Bool {
   not @is_fixed[pick.parameter] or @values[pick.parameter] == pick.value

@@ -42,6 +42,16 @@ pub fn Term.admits(self, value: Size) -> Bool {
 
 pub fn Term.negated(self) -> Term { Term { ..self, is_negated: not @is_negated } }
 
+// Whether every row that meets this term meets the other.
+pub fn Term.implies(self, other: Term, sizes: [Size]) -> Bool {
+  if @parameter != other.parameter { return false }
+  for value in 0..sizes[@parameter] {
+    if @admits(value) and not other.admits(value) { return false }
+  }
+
+  true
+}
+
 // Returns the values that the term admits, of a parameter that has this many.
 pub fn Term.values_below(self, size: Size) -> List<Size> {
   claim every value: Size { result.has(value) == (value < size and @admits(value)) }

@@ -6,6 +6,7 @@
 // are kept for later searches.
 
 import ./bans { Bans }
+import ./budgets { Budgets }
 import ./draft { Draft }
 import ./links { Clashes }
 import ./problem { Pick, Problem, has_picks, is_row, shows }
@@ -29,8 +30,14 @@ data Conflict { picks: List<Pick> }
 type Move = finish | retreat(List<Term>) | decide(Size)
 
 // The bans are the exclusions, and then the conflicts that were learned.
-pub type Solver { pub readonly problem: Problem, bans: Bans, rules: Rulebook, clashes: Clashes }
-  claim @clashes.problem == @problem
+pub type Solver {
+  pub readonly problem: Problem,
+  bans: Bans,
+  rules: Rulebook,
+  clashes: Clashes,
+  budgets: Budgets,
+}
+  claim @clashes.problem == @problem and @budgets.problem == @problem
   claim @bans.fits(@problem.sizes) and @problem.exclusions.is_prefix_of(@bans.all)
   claim @rules.fits(@problem.sizes) and @rules.all == @problem.rules
   claim every ban in @bans.all { @problem.rules_out(ban) }
@@ -45,7 +52,7 @@ pub fn Solver.new(take problem: Problem) -> Solver {
   var rules = Rulebook(problem.sizes)
   for rule in problem.rules { rules.add(rule) }
 
-  Solver { clashes: Clashes(problem), problem, bans, rules }
+  Solver { clashes: Clashes(problem), budgets: Budgets(problem), problem, bans, rules }
 }
 
 // Returns a legal row with nothing fixed, or none if no row is legal.
@@ -169,6 +176,9 @@ fn Solver.repaired(
     }
 
     if clash.take() is some(conflict) { move = :retreat(conflict) }
+    if move is :decide(parameter) and @budgets.conflict(trail.draft, parameter) is some(conflict) {
+      move = :retreat(conflict)
+    }
 
     step = match take move {
       :finish => return trail.finish()

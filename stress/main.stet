@@ -199,6 +199,7 @@ fn main() {
   } else if Env.args().any(argument => argument == "kinds") {
     check_kinds()
     for seed in 1..=60 { check_drawn_recipe(seed) }
+    check_wide_counts()
   } else {
     check_shared_choice()
     check_forced_values(:exclusions)

@@ -15,11 +15,14 @@ data Share { condition: List<Term> = [], terms: List<Term>, least: Size }
 // count's least is a budget too, for the terms that aren't met.
 data Budget { shares: List<Share> = [], rest: List<Term>, most: Size }
 
+// The position of a budget or a share, and its term for some parameter.
+data Mention { at: Size, term: Term }
+
 pub type Budgets {
   all: List<Budget>,
 
-  // For each parameter, the positions of the budgets that count it.
-  counting: List<List<Size>>,
+  // For each parameter, the budgets that count it.
+  counting: List<List<Mention>>,
   pub readonly problem: ProofOnly<Problem>,
 }
 
@@ -27,7 +30,7 @@ pub fn Budgets.new(problem: Problem) -> Budgets {
   claim result.problem == problem
 
   var all = problem.rules.flat_map(rule => budgets_of(rule))
-  counting = positions_by_parameter(problem.sizes.size, all.map(budget => budget.rest))
+  counting = mentions_by_parameter(problem.sizes.size, all.map(budget => budget.rest))
   if not all.is_empty() { split(edit all, problem) }
   Budgets { all, counting, problem: proof_only(problem) }
 }
@@ -35,8 +38,8 @@ pub fn Budgets.new(problem: Problem) -> Budgets {
 // If the fixed values overspend a budget that counts the parameter, returns some terms that they
 // meet and no legal row does.
 pub fn Budgets.conflict(self, draft: Draft, parameter: Size) -> List<Term>? {
-  for at in @counting[parameter] {
-    budget = @all[at]
+  for mention in @counting[parameter] {
+    budget = @all[mention.at]
 
     // Without shares, a budget says no more than its rule does.
     if not budget.shares.is_empty() and budget.spent(draft) > budget.most {
@@ -46,6 +49,38 @@ pub fn Budgets.conflict(self, draft: Draft, parameter: Size) -> List<Term>? {
   }
 
   none
+}
+
+// Returns the position of a budget that the fixed values have used up, and that the picks would add
+// to.
+pub fn Budgets.used_up(self, draft: Draft, picks: [Pick]) -> Size? {
+  for pick in picks {
+    for mention in @counting[pick.parameter] {
+      budget = @all[mention.at]
+      if mention.is_added_by(draft, pick) and budget.hits(draft) >= budget.most {
+        return mention.at
+      }
+    }
+  }
+
+  none
+}
+
+// Whether fixing the picks would meet another term of the budget at this position.
+pub fn Budgets.would_add(self, at: Size, draft: Draft, picks: [Pick]) -> Bool {
+  picks.any(pick => {
+    @counting[pick.parameter].any(mention => mention.at == at and mention.is_added_by(draft, pick))
+  })
+}
+
+fn Mention.is_added_by(self, draft: Draft, pick: Pick) -> Bool {
+  @term.admits(pick.value) and not draft.is_fixed[pick.parameter]
+}
+
+// Returns how many of the terms the fixed values meet.
+fn Budget.hits(self, draft: Draft) -> Int {
+  @rest.count(term => draft.meets(term))
+    + @shares.sum(share => share.terms.count(term => draft.meets(term)))
 }
 
 // Returns how many of the terms a legal row with the draft's fixed values is sure to meet.
@@ -109,10 +144,10 @@ fn split(edit budgets: List<Budget>, problem: Problem) {
   shares.append(problem.exclusions.map(picks => Share.excluding(picks)))
   shares.sort_by(share => share.terms.size)
 
-  naming = positions_by_parameter(problem.sizes.size, shares.map(share => share.terms))
+  naming = mentions_by_parameter(problem.sizes.size, shares.map(share => share.terms))
   for edit budget in budgets {
-    nearby = Set.of(budget.rest.flat_map(term => naming[term.parameter])).keys().sorted()
-    for at in nearby { budget.set_aside(shares[at], problem.sizes) }
+    nearby = budget.rest.flat_map(term => naming[term.parameter].map(mention => mention.at))
+    for at in Set.of(nearby).keys().sorted() { budget.set_aside(shares[at], problem.sizes) }
   }
 }
 
@@ -134,12 +169,12 @@ fn Budget.set_aside(edit self, wanted: Share, sizes: [Size]) {
   if not share.terms.is_empty() { @shares.push(share) }
 }
 
-// Returns, for each parameter, the positions of the lists that name it.
-fn positions_by_parameter(width: Size, lists: [List<Term>]) -> List<List<Size>> {
-  var positions = List.filled(width, List<Size>())
+// Returns, for each parameter, the lists that name it.
+fn mentions_by_parameter(width: Size, lists: [List<Term>]) -> List<List<Mention>> {
+  var mentions = List.filled(width, List<Mention>())
   for at, terms in lists {
-    for term in terms { positions[term.parameter].push(at) }
+    for term in terms { mentions[term.parameter].push(Mention { at, term }) }
   }
 
-  positions
+  mentions
 }

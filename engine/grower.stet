@@ -26,6 +26,9 @@ type Grower {
   blank: Draft?,
   rows: List<Draft> = [],
   impossible: List<List<Pick>> = [],
+
+  // For some rows, by their positions, a budget that their fixed values have used up.
+  used_up: Map<Size, Size> = Map(),
 }
   claim every row in @rows { row.is_legal(@solver.problem) }
   claim every group in @impossible { @solver.problem.rules_out(group) }
@@ -208,7 +211,7 @@ fn Grower.settle_last(
   claim @added_only_under(old self, prefix) and @reports_only_before(prefix, max(low, high), 0)
 
   var holders = candidates.filter(at => @rows[at].has_all(prefix)), is_covered = List<Bool>()
-  var needs_sifting = not @solver.problem.rules.is_empty()
+  var needs_sifting = not prefix.is_empty() and not @solver.problem.rules.is_empty()
   for parameter in low..high {
     invariant @grew_from(old self) and @has_settled_all(prefix, low, parameter)
     invariant every at in holders { at < @rows.size and @rows[at].holds(prefix) }
@@ -304,7 +307,15 @@ fn Grower.try_to_place(edit self, at: Size, picks: [Pick]) -> Bool {
   claim @grew_from(old self) and @impossible == old @impossible
   claim if result { at < @rows.size and @rows[at].holds(picks) }
 
-  @solver.fix(edit @rows[at], picks) is :solved
+  // A full row is offered a value of each later parameter, and the solver would recount it each
+  // time.
+  if @used_up.get(at) is some(budget) and @solver.budgets.would_add(budget, @rows[at], picks) {
+    return false
+  }
+
+  if @solver.fix(edit @rows[at], picks) is :solved { return true }
+  if @solver.budgets.used_up(@rows[at], picks) is some(budget) { @used_up[at] = budget }
+  false
 }
 
 // Returns a legal row with only the picks fixed.

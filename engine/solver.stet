@@ -35,7 +35,7 @@ pub type Solver {
   bans: Bans,
   rules: Rulebook,
   clashes: Clashes,
-  budgets: Budgets,
+  pub readonly budgets: Budgets,
 }
   claim @clashes.problem == @problem and @budgets.problem == @problem
   claim @bans.fits(@problem.sizes) and @problem.exclusions.is_prefix_of(@bans.all)

@@ -5,7 +5,7 @@
 // All that's found here is true, but not everything is found. The search decides the rest.
 
 import ./draft { Draft }
-import ./problem { Pick, Problem }
+import ./problem { Pick, Problem, is_row, shows }
 import ./rule { Rule, Term, meets }
 
 // A legal row that meets the condition meets at least this many of the terms.
@@ -25,11 +25,14 @@ pub type Budgets {
   counting: List<List<Mention>>,
   pub readonly problem: ProofOnly<Problem>,
 }
+  claim every budget in @all { budget.holds_in(@problem) }
+  claim @counting.size == @problem.sizes.size and are_below(@counting, @all.size)
 
 pub fn Budgets.new(problem: Problem) -> Budgets {
+  proved require problem.is_well_formed()
   claim result.problem == problem
 
-  var all = problem.rules.flat_map(rule => budgets_of(rule))
+  var all = problem.rules.flat_map(rule => budgets_of(rule, problem))
   counting = mentions_by_parameter(problem.sizes.size, all.map(budget => budget.rest))
   if not all.is_empty() { split(edit all, problem) }
   Budgets { all, counting, problem: proof_only(problem) }
@@ -38,13 +41,17 @@ pub fn Budgets.new(problem: Problem) -> Budgets {
 // If the fixed values overspend a budget that counts the parameter, returns some terms that they
 // meet and no legal row does.
 pub fn Budgets.conflict(self, draft: Draft, parameter: Size) -> List<Term>? {
+  proved require is_row(@problem.sizes, draft.values) and draft.is_fixed.size == draft.values.size
+  proved require parameter < @problem.sizes.size
+  claim never panics
+  claim if result is some(terms) { draft.settles(terms) and @problem.forbids(terms) }
+
   for mention in @counting[parameter] {
     budget = @all[mention.at]
 
     // Without shares, a budget says no more than its rule does.
     if not budget.shares.is_empty() and budget.spent(draft) > budget.most {
-      return budget.rest.filter(term => draft.meets(term))
-        + budget.shares.flat_map(share => share.causes(draft))
+      return budget.causes(draft)
     }
   }
 
@@ -85,22 +92,77 @@ fn Budget.hits(self, draft: Draft) -> Int {
 
 // Returns how many of the terms a legal row with the draft's fixed values is sure to meet.
 fn Budget.spent(self, draft: Draft) -> i128 {
+  proved require draft.is_fixed.size == draft.values.size and @fits(draft.values.size)
+  claim never panics
+  claim result == @sure_hits(draft)
+
   @rest.count(term => draft.meets(term)) + @shares.sum(share => i128(share.spent(draft)))
 }
 
 fn Share.spent(self, draft: Draft) -> Size {
+  proved require draft.is_fixed.size == draft.values.size and @fits(draft.values.size)
+  claim never panics
+  claim result == @sure_hits(draft)
+
   hits = @terms.count(term => draft.meets(term))
   if @condition.all(term => draft.meets(term)) { max(hits, @least) } else { hits }
 }
 
 // Returns the terms that make the draft spend that many.
+fn Budget.causes(self, draft: Draft) -> List<Term> {
+  proved require draft.is_fixed.size == draft.values.size and @fits(draft.values.size)
+  claim never panics
+  claim draft.settles(result)
+  claim every row: List<Size> {
+    if meets(row, result) and every share in @shares { share.allows(row) } {
+      @hits_in(row) >= @sure_hits(draft)
+    }
+  }
+
+  var causes = met_terms(draft, @rest)
+  for done, share in @shares {
+    invariant draft.settles(causes)
+    invariant every row: List<Size> {
+      if meets(row, causes) and every each in @shares { each.allows(row) } {
+        hit_count(row, @rest) + @shares[..done].sum(each => hit_count(row, each.terms))
+          >= fixed_count(draft, @rest) + @shares[..done].sum(each => each.sure_hits(draft))
+      }
+    }
+
+    causes.append(share.causes(draft))
+  }
+
+  causes
+}
+
+fn met_terms(draft: Draft, terms: [Term]) -> List<Term> {
+  proved require draft.is_fixed.size == draft.values.size and are_within(terms, draft.values.size)
+  claim never panics
+  claim draft.settles(result) and result.size == fixed_count(draft, terms)
+  claim every row: List<Size> {
+    if meets(row, result) { hit_count(row, terms) >= result.size }
+  }
+
+  terms.filter(term => draft.meets(term))
+}
+
 fn Share.causes(self, draft: Draft) -> List<Term> {
-  hits = @terms.filter(term => draft.meets(term))
+  proved require draft.is_fixed.size == draft.values.size and @fits(draft.values.size)
+  claim never panics
+  claim draft.settles(result)
+  claim every row: List<Size> {
+    if meets(row, result) and @allows(row) { hit_count(row, @terms) >= @sure_hits(draft) }
+  }
+
+  hits = met_terms(draft, @terms)
   if hits.size <= @least and @condition.all(term => draft.meets(term)) { @condition } else { hits }
 }
 
 // Returns a budget for each of a count's limits, unless it has a condition.
-fn budgets_of(rule: Rule) -> List<Budget> {
+fn budgets_of(rule: Rule, problem: Problem) -> List<Budget> {
+  proved require rule.fits(problem.sizes.size) and problem.rules.has(rule)
+  claim every budget in result { budget.holds_in(problem) }
+
   var budgets = List<Budget>()
   if not rule.condition.is_empty() { return budgets }
   if rule.most < rule.counted.size { budgets.push(Budget { rest: rule.counted, most: rule.most }) }
@@ -111,7 +173,10 @@ fn budgets_of(rule: Rule) -> List<Budget> {
   budgets
 }
 
-fn shares_of(rule: Rule) -> List<Share> {
+fn shares_of(rule: Rule, problem: Problem) -> List<Share> {
+  proved require rule.fits(problem.sizes.size) and problem.rules.has(rule)
+  claim every share in result { share.holds_in(problem) }
+
   var shares = List<Share>()
   if rule.least > 0 {
     shares.push(Share.new(rule.condition, rule.counted, rule.least))
@@ -127,39 +192,102 @@ fn shares_of(rule: Rule) -> List<Share> {
 // If one term is enough, then so is failing the condition. That makes a need the same share as the
 // exclusion that it stands for.
 fn Share.new(condition: [Term], terms: [Term], least: Size) -> Share {
+  claim every width: Int {
+    if are_within(condition, width) and are_within(terms, width) { result.fits(width) }
+  }
+
+  claim every row: List<Size> {
+    if are_within(condition, row.size)
+        and (not meets(row, condition) or hit_count(row, terms) >= least) {
+      result.allows(row)
+    }
+  }
+
   if least == 1 { return Share { terms: negated(condition) + terms, least } }
   Share { condition, terms, least }
 }
 
-fn Share.excluding(picks: [Pick]) -> Share {
+fn Share.excluding(picks: [Pick], problem: Problem) -> Share {
+  proved require problem.rules_out(picks)
+    and every pick in picks { pick.parameter < problem.sizes.size }
+  claim result.holds_in(problem)
+
   Share { terms: picks.map(pick => Term.of(pick).negated()), least: 1 }
 }
 
-fn negated(terms: [Term]) -> List<Term> { terms.map(term => term.negated()) }
+fn negated(terms: [Term]) -> List<Term> {
+  claim every width: Int { are_within(result, width) == are_within(terms, width) }
+  claim every row: List<Size> {
+    if are_within(terms, row.size) { hit_count(row, result) + hit_count(row, terms) == terms.size }
+  }
+
+  terms.map(term => term.negated())
+}
 
 // Sets aside a share of each budget for each rule and exclusion within it. A term can only be in
 // one, so where they overlap, the smallest gets it.
 fn split(edit budgets: List<Budget>, problem: Problem) {
-  var shares = problem.rules.flat_map(rule => shares_of(rule))
-  shares.append(problem.exclusions.map(picks => Share.excluding(picks)))
-  shares.sort_by(share => share.terms.size)
+  proved require problem.is_well_formed() and every budget in budgets { budget.holds_in(problem) }
+  claim budgets.size == old budgets.size and every budget in budgets { budget.holds_in(problem) }
 
+  shares = smallest_shares_first(problem)
   naming = mentions_by_parameter(problem.sizes.size, shares.map(share => share.terms))
   for edit budget in budgets {
     nearby = budget.rest.flat_map(term => naming[term.parameter].map(mention => mention.at))
-    for at in Set.of(nearby).keys().sorted() { budget.set_aside(shares[at], problem.sizes) }
+    for at in Set.of(nearby).keys().sorted() {
+      invariant budget.holds_in(problem)
+
+      budget.set_aside(shares[at], problem)
+    }
   }
+}
+
+fn smallest_shares_first(problem: Problem) -> List<Share> {
+  proved require problem.is_well_formed()
+  claim every share in result { share.holds_in(problem) }
+
+  var shares = List<Share>()
+  for rule in problem.rules {
+    invariant every share in shares { share.holds_in(problem) }
+
+    shares.append(shares_of(rule, problem))
+  }
+
+  for picks in problem.exclusions {
+    invariant every share in shares { share.holds_in(problem) }
+
+    shares.push(Share.excluding(picks, problem))
+  }
+
+  shares.sort_by(share => share.terms.size)
+  shares
 }
 
 // Moves the terms that the wanted ones would spend out of the rest. A wanted term that spends none
 // is a way to avoid paying, so the share only applies to the rows that don't meet it.
-fn Budget.set_aside(edit self, wanted: Share, sizes: [Size]) {
+fn Budget.set_aside(edit self, wanted: Share, problem: Problem) {
+  proved require @holds_in(problem) and wanted.holds_in(problem)
+  claim @holds_in(problem)
+
   // This is a limit on the whole count, such as its own other one, and the budget can afford it.
   if wanted.terms.size >= @rest.size and wanted.least <= @most and @shares.is_empty() { return }
 
   var share = Share { condition: wanted.condition, terms: [], least: wanted.least }
-  for term in wanted.terms {
-    if @rest.find_where(counted => term.implies(counted, sizes)) is some(at) {
+  for done, term in wanted.terms {
+    invariant @shares == old @shares and @most == old @most and share.least == wanted.least
+    invariant are_within(@rest, problem.sizes.size) and share.fits(problem.sizes.size)
+    invariant every row: List<Size> {
+      hit_count(row, @rest) + hit_count(row, share.terms) == hit_count(row, old @rest)
+    }
+
+    invariant every row: List<Size> {
+      if problem.allows(row) and meets(row, share.condition) {
+        meets(row, wanted.condition)
+          and hit_count(row, share.terms) >= hit_count(row, wanted.terms[..done])
+      }
+    }
+
+    if @rest.find_where(counted => term.implies(counted, problem.sizes)) is some(at) {
       share.terms.push(@rest.remove(at))
     } else {
       share.condition.push(term.negated())
@@ -171,10 +299,74 @@ fn Budget.set_aside(edit self, wanted: Share, sizes: [Size]) {
 
 // Returns, for each parameter, the lists that name it.
 fn mentions_by_parameter(width: Size, lists: [List<Term>]) -> List<List<Mention>> {
+  claim result.size == width and are_below(result, lists.size)
+
   var mentions = List.filled(width, List<Mention>())
   for at, terms in lists {
     for term in terms { mentions[term.parameter].push(Mention { at, term }) }
   }
 
   mentions
+}
+
+// The claims are written in these terms, which are never compiled.
+
+spec fn hit_count(row: [Size], terms: [Term]) -> Int { terms.count(term => term.is_met(row)) }
+
+spec fn fixed_count(draft: Draft, terms: [Term]) -> Int {
+  terms.count(term => draft.is_fixed.get(term.parameter) == true and term.is_met(draft.values))
+}
+
+spec fn are_within(terms: [Term], width: Int) -> Bool {
+  every term in terms { term.parameter < width }
+}
+
+spec fn are_below(lists: [List<Mention>], count: Int) -> Bool {
+  every mentions in lists {
+    every mention in mentions { mention.at < count }
+  }
+}
+
+spec fn Share.fits(self, width: Int) -> Bool {
+  are_within(@condition, width) and are_within(@terms, width)
+}
+
+spec fn Share.allows(self, row: [Size]) -> Bool {
+  if meets(row, @condition) { hit_count(row, @terms) >= @least }
+}
+
+spec fn Share.sure_hits(self, draft: Draft) -> Int {
+  if draft.settles(@condition) {
+    max(fixed_count(draft, @terms), @least)
+  } else {
+    fixed_count(draft, @terms)
+  }
+}
+
+// Every legal row pays the share.
+spec fn Share.holds_in(self, problem: Problem) -> Bool {
+  @fits(problem.sizes.size) and every row: List<Size> {
+    if problem.allows(row) { @allows(row) }
+  }
+}
+
+spec fn Budget.fits(self, width: Int) -> Bool {
+  are_within(@rest, width) and every share in @shares { share.fits(width) }
+}
+
+spec fn Budget.hits_in(self, row: [Size]) -> Int {
+  hit_count(row, @rest) + @shares.sum(share => hit_count(row, share.terms))
+}
+
+spec fn Budget.sure_hits(self, draft: Draft) -> Int {
+  fixed_count(draft, @rest) + @shares.sum(share => share.sure_hits(draft))
+}
+
+// Every legal row pays each share, and keeps to the budget.
+spec fn Budget.holds_in(self, problem: Problem) -> Bool {
+  are_within(@rest, problem.sizes.size)
+    and (every share in @shares { share.holds_in(problem) })
+    and every row: List<Size> {
+      if problem.allows(row) { @hits_in(row) <= @most }
+    }
 }

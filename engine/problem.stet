@@ -36,6 +36,13 @@ pub spec fn shows(row: [Size], picks: [Pick]) -> Bool {
   }
 }
 
+// The exclusions and rules only name parameters that there are.
+pub spec fn Problem.is_well_formed(self) -> Bool {
+  (every rule in @rules { rule.fits(@sizes.size) }) and every exclusion in @exclusions {
+    every pick in exclusion { pick.parameter < @sizes.size }
+  }
+}
+
 pub spec fn Problem.allows(self, row: [Size]) -> Bool {
   is_row(@sizes, row)
     and (every exclusion in @exclusions { not shows(row, exclusion) })

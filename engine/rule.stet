@@ -1,7 +1,7 @@
 // A need or a count, as the engine sees it.
 
 import ./draft { Draft }
-import ./problem { Pick }
+import ./problem { Pick, is_row }
 
 // Says that a parameter has one of some values, or with is_negated that it has none of them.
 pub data Term { parameter: Size, values: Values, is_negated: Bool = false }
@@ -44,6 +44,10 @@ pub fn Term.negated(self) -> Term { Term { ..self, is_negated: not @is_negated }
 
 // Whether every row that meets this term meets the other.
 pub fn Term.implies(self, other: Term, sizes: [Size]) -> Bool {
+  claim every row: List<Size> {
+    if result and is_row(sizes, row) and @is_met(row) { other.is_met(row) }
+  }
+
   if @parameter != other.parameter { return false }
   for value in 0..sizes[@parameter] {
     if @admits(value) and not other.admits(value) { return false }

@@ -3,7 +3,8 @@
 // The search starts from a row that's nearly legal, and only changes parameters of the exclusions
 // and rules that it breaks. Each dead end names the terms that caused it, so the search jumps back
 // over the choices that had nothing to do with it. Small conflicts that took several steps to find
-// are kept for later searches.
+// are kept for later searches. Dead ends that take a chain of links or several counts to see are
+// left to links.stet and budgets.stet, since the search would need exponential time for them.
 
 import ./bans { Bans }
 import ./budgets { Budgets }
@@ -101,6 +102,9 @@ pub fn Solver.fix(edit self, edit draft: Draft, picks: [Pick]) -> Outcome {
     // The draft was legal, so only a ban or a rule that has a changed value can be broken.
     invariant @has_every_broken(trial.values, suspects)
     invariant @rules.has_every_broken(trial.values, suspect_rules)
+    invariant every at in suspects {
+      every each in @bans.all[at] { each.parameter < trial.values.size }
+    }
 
     current = Pick { parameter: pick.parameter, value: trial.values[pick.parameter] }
     if current != pick {
@@ -162,6 +166,7 @@ fn Solver.repaired(
     invariant @problem == old @problem and trail.problem == @problem and trail.start == old draft
     invariant @has_every_broken(trail.draft.values, suspects + newest)
     invariant @rules.has_every_broken(trail.draft.values, suspect_rules + newest_rules)
+    invariant if clash is some(terms) { trail.draft.settles(terms) and @problem.forbids(terms) }
     decreases trail.work_left()
 
     // A dead end goes last, where it's seen before any more is decided.
@@ -368,7 +373,8 @@ fn Solver.is_dead_end(self, draft: Draft, pick: Pick) -> Bool {
 // bans, and come closest to following the rules. Those that clash with a fixed value are tried
 // last.
 fn Solver.values_to_try(self, draft: Draft, parameter: Size) -> List<Size> {
-  proved require parameter < @problem.sizes.size and is_row(@problem.sizes, draft.values)
+  proved require is_row(@problem.sizes, draft.values) and draft.is_fixed.size == draft.values.size
+  proved require parameter < @problem.sizes.size
   claim never panics
   claim every value: Size { result.has(value) == (value < @problem.sizes[parameter]) }
 

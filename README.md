@@ -113,25 +113,45 @@ The table is grown one parameter at a time (the IPOG algorithm), beginning with 
 | 100 | 2 | 2 | 380, of three choices each | 53 | 3 |
 | 3 | 1,000 | 2 | 1,000 | 1,160,701 | 6 |
 
-Exclusions that force values cost more than random ones. At strength 2, each of these takes a second or two (stress/main.stet):
+Exclusions that force values cost more than random ones. At strength 2, each of these takes under a second (stress/main.stet):
 - one switch that turns 250 options off
 - 2,000 devices that each have one of 200 sellers, which is 398,000 exclusions
 - 280 features that each need three others, or a chain of 200 that each need the one before
 
-With 1,000 features that need each other in those ways, expect minutes or more. Those models take about as long when they're written as needs.
+With 1,000 features that need each other in those ways, expect up to a minute. Those models take about as long when they're written as needs.
 
-A count is never turned into the exclusions that it stands for. At strength 2, with ingredients that are each in or out:
+### Shapes that are quick
+
+**Chains and trees of needs or exclusions that each tie two parameters.** At strength 2, each of these takes under a second, in either wording, and in any order of its parameters, values and rules:
+
+| Parameters | Values | Each value needs | Rows |
+|-:|-:|-|-:|
+| 20 | 10 | the next parameter to be at least as high | 567 |
+| 24 | 20 | the next to be within 1 | 870 |
+| 31 | 20 | its parent in a tree to be within 1 | 661 |
+| 8 | 100 | the one before to be the same | 100 |
+
+**One count, by itself or with smaller counts or exclusions within it that share no parameter.** The counts have no condition. A count is never turned into the exclusions that it stands for. With ingredients that are each in or out, at strength 2 unless it's given:
 
 | Ingredients | Counts | Rows | Seconds |
 |-:|-|-:|-:|
-| 60 | exactly 10 | 150 | 0.02 |
-| 100 | at most 3 | 2,451 | 0.4 |
+| 60 | exactly 10 | 150 | 0.01 |
+| 100 | at most 3 | 2,451 | 0.2 |
 | 1,000 | exactly 500 | 28 | 0.4 |
-| 30 | at most 6, with at least 2 of the first ten and 3 of the second ten | 74 | 0.6 |
-| 45 | the same, with fifteen in each part | 181 | 18 |
-| 24 | at least 11, and at most 10 | 0 | 9 |
+| 2,000 | exactly 1, at strength 1 | 2,000 | 0.4 |
+| 30 | at most 6, with at least 2 of the first ten and 3 of the second ten | 74 | 0.01 |
+| 45 | the same, with fifteen in each part | 181 | 0.01 |
+| 60 | at most 12, with at least 1 of each five | 99 | 0.08 |
+| 48 | at most 7, with 1 or 2 of each eight | 182 | 0.03 |
+| 44 | exactly 22, with an exclusion for each two | 12 | 0.01 |
+| 24 | at least 11, and at most 10 | 0 | 0.01 |
 
-**Rules that overlap may be slow, as tangled exclusions are.** To show that counts on the same parameters leave no room for a group, the search may try every way of meeting them, which takes exponential time, as in the last three rows. Tangled needs can be slower than the same exclusions: 1,200 random ones on 50 parameters of 5 values took 46 seconds, and 1 second as exclusions.
+### Shapes that may be slow
+
+The generator never gives up, however long a model takes.
+- **Other counts that overlap.** To show that they leave no room for a group, the search may try every way of meeting them, which takes exponential time. 20 doses that are each none, low or high, with exactly 10 low and exactly 10 high, take 10 seconds. 60 switches, with at most 5 on if hot and at least 6 if big, take over 3 minutes.
+- **A small most can call for a huge table.** At most 3 of 60 switches, at strength 3, is 34,220 rows and takes about a minute.
+- **Tangled needs** can be slower than the same exclusions. 1,200 random ones on 50 parameters of 5 values take 20 seconds, and 1 second as exclusions.
 
 ## What's proved
 
@@ -152,7 +172,7 @@ The compiler checks that `generate` reads no clock, random numbers or anything e
 
 The proofs stop here:
 - **They're about calls that don't panic.** The search for a legal row is proved never to panic or run out of stack, however long a chain of exclusions or needs is. Elsewhere, indexes and arithmetic that aren't proved safe are checked at run time, and it's only tested that those checks pass.
-- **They say nothing about time or memory.** A small model can take minutes or more, even with just one count (see REVIEWS.md), and one far below the limit on groups can still run out of memory.
+- **They say nothing about time or memory.** A small model can take minutes or more (see Shapes that may be slow), and one far below the limit on groups can still run out of memory.
 - **Calls that take or return your own values are proved for Int, with the labels that it prints.** Those are `add_parameter`, `add_labeled_parameter`, `set_to`, `value_in` and `find_in`. The same code is only tested with other types and label functions.
 - **The claims count groups by a formula** (engine/counting.stet). That it gives the size of a list of every group is only tested.
 
@@ -162,6 +182,7 @@ These are only tested:
 - that leaving spare rows out takes less time than growing the table, on four models like those in the first table above. The others were timed by hand.
 - that the three kinds of model that force values, above, take under 20 seconds at those sizes, as exclusions and as needs
 - that one count takes under 20 seconds at strength 2, on random models with 40 parameters and fewer than 10 exclusions
-- that the counts of 60, 100 and 30 ingredients above take under 10 seconds
+- that exactly 10 of 60 ingredients, and the counts of 100 and 30 above, take under 10 seconds
+- that the four chains and trees above, at most 12 of 60 ingredients, and the counts of 2,000, 48 and 44 take under 10 seconds, as do random models of those shapes and sizes, with other limits and in other orders
 - that a refusal's conflict names each choice once
 - which refusal a mistake in a parameter, an exclusion, a rule or a required row gets, and how refusals, rows and groups print

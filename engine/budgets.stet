@@ -121,7 +121,6 @@ fn Budget.causes(self, draft: Draft) -> List<Term> {
 
   var causes = met_terms(draft, @rest)
   for done, share in @shares {
-    invariant draft.settles(causes)
     invariant every row: List<Size> {
       if meets(row, causes) and every each in @shares { each.allows(row) } {
         hit_count(row, @rest) + @shares[..done].sum(each => hit_count(row, each.terms))
@@ -234,11 +233,7 @@ fn split(edit budgets: List<Budget>, problem: Problem) {
   naming = mentions_by_parameter(problem.sizes.size, shares.map(share => share.terms))
   for edit budget in budgets {
     nearby = budget.rest.flat_map(term => naming[term.parameter].map(mention => mention.at))
-    for at in Set.of(nearby).keys().sorted() {
-      invariant budget.holds_in(problem)
-
-      budget.set_aside(shares[at], problem)
-    }
+    for at in Set.of(nearby).keys().sorted() { budget.set_aside(shares[at], problem) }
   }
 }
 
@@ -247,18 +242,8 @@ fn smallest_shares_first(problem: Problem) -> List<Share> {
   claim every share in result { share.holds_in(problem) }
 
   var shares = List<Share>()
-  for rule in problem.rules {
-    invariant every share in shares { share.holds_in(problem) }
-
-    shares.append(shares_of(rule, problem))
-  }
-
-  for picks in problem.exclusions {
-    invariant every share in shares { share.holds_in(problem) }
-
-    shares.push(Share.excluding(picks, problem))
-  }
-
+  for rule in problem.rules { shares.append(shares_of(rule, problem)) }
+  for picks in problem.exclusions { shares.push(Share.excluding(picks, problem)) }
   shares.sort_by(share => share.terms.size)
   shares
 }
@@ -274,7 +259,6 @@ fn Budget.set_aside(edit self, wanted: Share, problem: Problem) {
 
   var share = Share { condition: wanted.condition, terms: [], least: wanted.least }
   for done, term in wanted.terms {
-    invariant @shares == old @shares and @most == old @most and share.least == wanted.least
     invariant are_within(@rest, problem.sizes.size) and share.fits(problem.sizes.size)
     invariant every row: List<Size> {
       hit_count(row, @rest) + hit_count(row, share.terms) == hit_count(row, old @rest)

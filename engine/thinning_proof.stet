@@ -113,6 +113,9 @@ proof fn is_not_lost(thinner: Thinner, is_kept: [Bool], kept: [Size], group: Lis
   claim any at in kept { shows(thinner.rows[at], group) }
 
   falling = group.sorted_by(pick => -pick.parameter)
+
+  // The thinner only settles groups that are listed from the highest parameter down, but the order
+  // doesn't change which rows have one.
   prove every row in thinner.rows { shows(row, falling) == shows(row, group) }
   prove thinner.has_settled(falling)
 }

@@ -149,7 +149,7 @@ With 1,000 features that need each other in those ways, expect up to a minute. T
 ### Shapes that may be slow
 
 The generator never gives up, however long a model takes.
-- **Other counts that overlap.** To show that they leave no room for a group, the search may try every way of meeting them, which takes exponential time. 20 doses that are each none, low or high, with exactly 10 low and exactly 10 high, take 10 seconds. 60 switches, with at most 5 on if hot and at least 6 if big, take over 3 minutes.
+- **Other counts that overlap.** To show that they leave no room for a group, the search may try every way of meeting them, which takes exponential time. 20 doses that are each none, low or high, with exactly 10 low and exactly 10 high, take 10 seconds. 60 switches, with at most 5 on if hot and at least 6 if big, take about 3 minutes.
 - **A small most can call for a huge table.** At most 3 of 60 switches, at strength 3, is 34,220 rows and takes about a minute.
 - **Tangled needs** can be slower than the same exclusions. 1,200 random ones on 50 parameters of 5 values take 20 seconds, and 1 second as exclusions.
 

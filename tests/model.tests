@@ -1,17 +1,11 @@
 // These tests see only what a user of the package would.
 
-import covering { Choice, Combination, Model, Refusal, Table }
+import covering { Choice, Model, Refusal }
+import ./helpers { message, switches, texts }
 
 type Os = linux | mac | windows
 
 data Compiler { name: Text, version: Int }
-
-fn texts(combinations: [Combination]) -> List<Text> { combinations.map(each => "{each}") }
-
-fn message(attempt: fn() fails Refusal) -> Text {
-  attempt() catch refusal { return "{refusal}" }
-  "accepted"
-}
 
 test "each parameter's values come back as their own type" {
   gcc = Compiler { name: "gcc", version: 14 }
@@ -56,12 +50,6 @@ test "values that don't print can be given labels" {
   expect rows.map(row => limit.value_in(row)) == limits.reversed()
 }
 
-fn switches(count: Int) -> Model {
-  var model = Model.new()
-  for at in 0..count { _ = model.add_parameter("s{at}", [0, 1]) }
-  model
-}
-
 test "an earlier table's rows can be required of a larger model" {
   earlier = switches(4).generate().rows
   var model = switches(6)
@@ -73,11 +61,11 @@ test "an earlier table's rows can be required of a larger model" {
 test "a row that's required twice is kept twice" {
   var model = switches(2)
   for _ in 0..2 {
-    model.require_row([Choice("s1", "0"), Choice("s0", "1"), Choice("s1", "0")])
+    model.require_row([Choice("p1", "0"), Choice("p0", "1"), Choice("p1", "0")])
   }
 
   rows = texts(model.generate().rows)
-  expect rows.size == 5 and rows[..2] == ["s0=1, s1=0", "s0=1, s1=0"]
+  expect rows.size == 5 and rows[..2] == ["p0=1, p1=0", "p0=1, p1=0"]
 }
 
 test "a tie goes to the value that's been used least, even by a later required row" {
@@ -94,11 +82,11 @@ test "a tie goes to the value that's been used least, even by a later required r
 
 test "parameters take their turns by size, and then in the order that they were added" {
   expect texts(switches(2).generate().rows)
-    == ["s0=0, s1=0", "s0=1, s1=0", "s0=0, s1=1", "s0=1, s1=1"]
+    == ["p0=0, p1=0", "p0=1, p1=0", "p0=0, p1=1", "p0=1, p1=1"]
 
   var model = switches(1)
   _ = model.add_parameter("large", [0, 1, 2])
-  expect texts(model.generate().rows[..3]) == ["s0=0, large=0", "s0=0, large=1", "s0=0, large=2"]
+  expect texts(model.generate().rows[..3]) == ["p0=0, large=0", "p0=0, large=1", "p0=0, large=2"]
 }
 
 test "a cell that no group needs gets the first value, unless that's excluded" {
@@ -115,14 +103,14 @@ test "a cell that no group needs gets the first value, unless that's excluded" {
 
 test "an illegal required row is refused, even if the exclusions come later" {
   var model = switches(4)
-  model.require_row([Choice("s0", "0")])
-  model.require_row([Choice("s3", "1"), Choice("s1", "1"), Choice("s0", "1")])
-  model.exclude([Choice("s0", "1"), Choice("s2", "0")])
-  model.exclude([Choice("s1", "1"), Choice("s2", "1")])
+  model.require_row([Choice("p0", "0")])
+  model.require_row([Choice("p3", "1"), Choice("p1", "1"), Choice("p0", "1")])
+  model.exclude([Choice("p0", "1"), Choice("p2", "0")])
+  model.exclude([Choice("p1", "1"), Choice("p2", "1")])
   expect message(() => _ = model.generate())
-    == "required row 1 is illegal, since no legal row has s0=1, s1=1"
+    == "required row 1 is illegal, since no legal row has p0=1, p1=1"
 
-  for label in ["0", "1"] { model.exclude([Choice("s3", label)]) }
+  for label in ["0", "1"] { model.exclude([Choice("p3", label)]) }
   expect message(() => _ = model.generate())
     == "required row 0 is illegal, since no row at all is legal"
 }
@@ -130,23 +118,23 @@ test "an illegal required row is refused, even if the exclusions come later" {
 test "a mistake is refused, and leaves the model as it was" {
   var model = switches(2)
   no_values: List<Int> = []
-  expect message(() => _ = model.add_parameter("s0", [1])) == "there's already a parameter named s0"
+  expect message(() => _ = model.add_parameter("p0", [1])) == "there's already a parameter named p0"
   expect message(() => _ = model.add_parameter("x", no_values)) == "the parameter x has no values"
   expect message(() => _ = model.add_parameter("x", [1, 2, 1])) == "the value x=1 is listed twice"
   expect message(() => model.exclude([])) == "an exclusion needs at least one choice"
-  expect message(() => model.exclude([Choice("s0", "0"), Choice("x", "1")]))
+  expect message(() => model.exclude([Choice("p0", "0"), Choice("x", "1")]))
     == "the model has no x=1"
-  expect message(() => model.require_row([Choice("s0", "2")])) == "the model has no s0=2"
-  expect message(() => model.exclude([Choice("s0", "0"), Choice("s0", "1")]))
-    == "no row can have both s0=0 and s0=1"
+  expect message(() => model.require_row([Choice("p0", "2")])) == "the model has no p0=2"
+  expect message(() => model.exclude([Choice("p0", "0"), Choice("p0", "1")]))
+    == "no row can have both p0=0 and p0=1"
 
   expect model.generate() == switches(2).generate()
 }
 
 test "a row or a group has just its own choices" {
   row = switches(2).generate().rows[1]
-  expect row.has(Choice("s0", "1")) and row.has(Choice("s1", "0"))
-  expect not row.has(Choice("s0", "0")) and not row.has(Choice("s2", "0"))
+  expect row.has(Choice("p0", "1")) and row.has(Choice("p1", "0"))
+  expect not row.has(Choice("p0", "0")) and not row.has(Choice("p2", "0"))
 }
 
 test "a refusal to generate a table or read a row says why" {
@@ -156,9 +144,9 @@ test "a refusal to generate a table or read a row says why" {
     == "there are too many groups of that strength to count"
 
   var other = Model.new()
-  s0 = other.add_parameter("s0", [7])
-  expect message(() => _ = s0.value_in(switches(2).generate().rows[0]))
-    == "the row has no value of the parameter s0"
+  p0 = other.add_parameter("p0", [7])
+  expect message(() => _ = p0.value_in(switches(2).generate().rows[0]))
+    == "the row has no value of the parameter p0"
 }
 
 test "a strength has to be from 1 to the number of parameters" {
@@ -173,17 +161,17 @@ test "a strength has to be from 1 to the number of parameters" {
 // accepted their number.
 test "2^56 groups aren't too many, and a few more are" {
   var at_limit = switches(56)
-  at_limit.exclude([Choice("s0", "1")])
-  at_limit.require_row([Choice("s0", "1")])
+  at_limit.exclude([Choice("p0", "1")])
+  at_limit.require_row([Choice("p0", "1")])
   expect at_limit.generate(56) fails :illegal_row(_)
 
   // The product of these is 2^56 + 2^14.
   var over_limit = switches(14)
   for size in [5, 13, 29, 113, 1429, 14_449] {
-    _ = over_limit.add_parameter("p{size}", List.filled_by(Size(size), value => value))
+    _ = over_limit.add_parameter("n{size}", List.filled_by(Size(size), value => value))
   }
 
-  over_limit.exclude([Choice("s0", "1")])
-  over_limit.require_row([Choice("s0", "1")])
+  over_limit.exclude([Choice("p0", "1")])
+  over_limit.require_row([Choice("p0", "1")])
   expect over_limit.generate(20) fails :too_many_groups
 }

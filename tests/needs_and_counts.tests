@@ -1,32 +1,7 @@
 // These tests see only what a user of the package would.
 
 import covering { Choice, Combination, Model, RuleRefusal }
-
-// Takes each parameter as its name and then its labels, as in "os linux mac".
-fn model_of(parameters: [Str]) -> Model {
-  var model = Model.new()
-  for parameter in parameters {
-    words = parameter.words().map(word => "{word}")
-    _ = model.add_parameter(words[0], words[1..])
-  }
-
-  model
-}
-
-// Reads a list such as "os=linux cc=gcc".
-fn choices(text: Str) -> List<Choice> {
-  text.words().map(word => {
-    (name, label) = word.cut('=')
-    Choice(name, label else panic("a choice has an ="))
-  })
-}
-
-fn texts(combinations: [Combination]) -> List<Text> { combinations.map(each => "{each}") }
-
-fn message<E: Shown>(attempt: fn() fails E) -> Text {
-  attempt() catch refusal { return "{refusal}" }
-  "accepted"
-}
+import ./helpers { choices, message, model_of, switches, texts }
 
 fn toolchains(systems: Str) -> Model {
   var model = model_of(["os {systems}", "cc gcc msvc", "bits 32 64"])
@@ -93,34 +68,32 @@ test "a mistake in a need is refused, and leaves the model as it was" {
   expect model.generate() == recipes().generate()
 }
 
-fn switches() -> Model { model_of(["a no yes", "b no yes", "c no yes", "d no yes"]) }
+fn all_on() -> List<Choice> { choices("p0=1 p1=1 p2=1 p3=1") }
 
-fn yeses() -> List<Choice> { choices("a=yes b=yes c=yes d=yes") }
-
-fn yes_count(combination: Combination) -> Int {
-  combination.choices.count(choice => choice.label() == "yes")
+fn on_count(combination: Combination) -> Int {
+  combination.choices.count(choice => choice.label() == "1")
 }
 
 test "a count includes both of its ends" {
-  var model = switches()
-  model.add_count(yeses(), least: 2, most: 2)
+  var model = switches(4)
+  model.add_count(all_on(), least: 2, most: 2)
   rows = model.generate(each(2, 3)).rows
-  expect rows.size == 6 and Set.of(rows).size == 6 and rows.all(row => yes_count(row) == 2)
+  expect rows.size == 6 and Set.of(rows).size == 6 and rows.all(row => on_count(row) == 2)
   expect model.generate().impossible.is_empty()
 
-  report = model.generate(3).impossible.map(group => yes_count(group))
+  report = model.generate(3).impossible.map(group => on_count(group))
   expect report.sorted() == [0, 0, 0, 0, 3, 3, 3, 3]
 }
 
 test "a count that's added later fills in a required row, or refuses it" {
-  var model = switches()
-  model.require_row(choices("a=yes b=yes"))
-  model.add_count(yeses(), least: 2, most: 2)
-  expect "{model.generate().rows[0]}" == "a=yes, b=yes, c=no, d=no"
+  var model = switches(4)
+  model.require_row(choices("p0=1 p1=1"))
+  model.add_count(all_on(), least: 2, most: 2)
+  expect "{model.generate().rows[0]}" == "p0=1, p1=1, p2=0, p3=0"
 
-  model.require_row(choices("a=no b=no c=no"))
+  model.require_row(choices("p0=0 p1=0 p2=0"))
   expect message(() => _ = model.generate())
-    == "required row 1 is illegal, since no legal row has a=no, b=no, c=no"
+    == "required row 1 is illegal, since no legal row has p0=0, p1=0, p2=0"
 }
 
 fn mild_when_hot() -> Model {
@@ -177,13 +150,13 @@ test "a rule that rules out nothing is accepted" {
 }
 
 test "counts that contradict each other leave no legal row, and the exclusions aren't blamed" {
-  var model = switches()
-  model.add_count(yeses(), least: 3)
-  model.add_count(yeses(), most: 2)
+  var model = switches(4)
+  model.add_count(all_on(), least: 3)
+  model.add_count(all_on(), most: 2)
   table = model.generate()
   expect table.rows.is_empty() and table.impossible.size == 24
 
-  model.require_row(choices("a=yes"))
+  model.require_row(choices("p0=1"))
   expect message(() => _ = model.generate())
     == "required row 0 is illegal, since no row at all is legal"
 }

@@ -1,35 +1,19 @@
 // These tests see only what a user of the package would. A table that's named `grown` is the one
 // that the package gave before it left spare rows out.
 
-import covering { Choice, Model, Table }
-
-// The parameters are p0, p1 and so on, and each one's values count from 0.
-fn alike(count: Int, values: Size) -> Model {
-  var model = Model.new()
-  for at in 0..count {
-    _ = model.add_parameter("p{at}", List.filled_by(values, value => value))
-  }
-
-  model
-}
+import covering { Choice, Model }
+import ./helpers { lines, model_of, numbered, switches, words }
 
 fn at_most_five_of_twenty() -> Model {
-  var model = alike(20, 2)
+  var model = switches(20)
   model.add_count(List.filled_by(20, at => Choice("p{at}", "1")), most: 5)
   model
 }
 
-// Writes each row as its labels.
-fn lines(table: Table, separator: Str = "") -> List<Text> {
-  table.rows.map(row => row.choices.map(choice => "{choice.label()}").join(separator))
-}
-
-fn words(text: Str) -> List<Text> { text.words().map(word => "{word}") }
-
 test "a first row goes if the later ones have all of its pairs" {
-  expect lines(alike(4, 3).generate())
+  expect lines(model_of(numbered(4, 3)).generate())
     == words("1011 2022 0112 1100 2121 0220 1202 2210 2201 1020 0001")
-  expect lines(alike(4, 3).generate(1)) == words("0000 1111 2222")
+  expect lines(model_of(numbered(4, 3)).generate(1)) == words("0000 1111 2222")
 }
 
 test "a row goes from the middle of a table with a need, and the report stays" {
@@ -105,7 +89,7 @@ test "a row goes if the others have all of its triples" {
     00100000000 10000000110 01000001001
     """)
 
-  expect grown.size == 19 and lines(alike(11, 2).generate(3)) == grown[1..]
+  expect grown.size == 19 and lines(switches(11).generate(3)) == grown[1..]
 }
 
 test "a table with no spare row stays as it was grown" {
@@ -113,11 +97,11 @@ test "a table with no spare row stays as it was grown" {
     00000 10111 20222 30333 01123 11032 21301 31210 02231 12320 22013 32102 03312 13203 23130 33021
     """)
 
-  expect grown.size == 16 and lines(alike(5, 4).generate()) == grown
+  expect grown.size == 16 and lines(model_of(numbered(5, 4)).generate()) == grown
 }
 
 test "a required row stays even if it's spare, however much of it was filled in" {
-  var model = alike(4, 3)
+  var model = model_of(numbered(4, 3))
   model.require_row(List.filled_by(each(0, 1, 4), at => Choice("p{at}", "0")))
-  expect lines(model.generate()) == ["0000"] + lines(alike(4, 3).generate())
+  expect lines(model.generate()) == ["0000"] + lines(model_of(numbered(4, 3)).generate())
 }

@@ -98,3 +98,17 @@ pub fn groups_in(row: [Size], strength: Size) -> List<List<Pick>> {
 pub fn groups_of(rows: [List<Size>], strength: Size) -> Set<List<Pick>> {
   Set.of(rows.flat_map(row => groups_in(row, strength)))
 }
+
+// The rows have to be legal and have every feasible group. The report has to have each other group
+// once, from its highest parameter down.
+pub fn expect_correct(problem: Problem, strength: Size, rows: [List<Size>], report: [List<Pick>]) {
+  legal = legal_rows(problem)
+  expect Set.of(legal).has_all(Set.of(rows))
+
+  feasible = groups_of(legal, strength)
+  expect groups_of(rows, strength) == feasible
+
+  every_group = groups_of(legal_rows(Problem { sizes: problem.sizes, exclusions: [] }), strength)
+  expect Set.of(report) == every_group.difference(feasible)
+  expect report.size == every_group.size - feasible.size
+}

@@ -1,26 +1,14 @@
 import random
-import ./brute_force { contains, groups_of, legal_rows, random_picks, random_problem }
+import ./brute_force { contains, expect_correct, legal_rows, random_picks, random_problem }
 
 fn pick(parameter: Size, value: Size) -> Pick { Pick { parameter, value } }
-
-fn expect_correct(problem: Problem, strength: Size, solution: Solution) {
-  legal = legal_rows(problem)
-  expect Set.of(legal).has_all(Set.of(solution.rows))
-
-  feasible = groups_of(legal, strength)
-  expect groups_of(solution.rows, strength) == feasible
-
-  every_group = groups_of(legal_rows(Problem { ..problem, exclusions: [] }), strength)
-  expect Set.of(solution.impossible) == every_group.difference(feasible)
-  expect solution.impossible.size == every_group.size - feasible.size
-}
 
 test "the rows have just the feasible groups, and the rest are reported once" (seed: u32) {
   var rng = random.new(seed)
   problem = random_problem(edit rng)
   strength = Size(1 + rng.below(problem.sizes.size))
   solution = grow(problem, strength)
-  expect_correct(problem, strength, solution)
+  expect_correct(problem, strength, solution.rows, solution.impossible)
   expect Set.of(solution.rows).size == solution.rows.size
 }
 
@@ -45,7 +33,7 @@ test "required rows come first, unless one of them is illegal" (seed: u32) {
 
   solution = grow(problem, strength)
   for at, picks in problem.required { expect contains(solution.rows[at], picks) }
-  expect_correct(problem, strength, solution)
+  expect_correct(problem, strength, solution.rows, solution.impossible)
 }
 
 test "required rows that cover everything need no others" {
@@ -59,7 +47,7 @@ test "a pair that's only impossible because of a third parameter is reported" {
   problem = Problem { sizes: [2, 2, 2], exclusions }
   solution = grow(problem, 2)
   expect solution.impossible.has([pick(1, 0), pick(0, 0)])
-  expect_correct(problem, 2, solution)
+  expect_correct(problem, 2, solution.rows, solution.impossible)
 }
 
 test "when no row is legal, there are no rows and every group is reported" {

@@ -1,6 +1,6 @@
 import random
 import ./brute_force {
-  contains, groups_of, legal_rows, random_picks, random_problem, random_problem_with_rules,
+  contains, expect_correct, legal_rows, random_picks, random_problem, random_problem_with_rules,
 }
 import ./plain_grower { needed_cells }
 
@@ -8,20 +8,15 @@ test "the answer is in the problem's own numbering" (seed: u32) {
   var rng = random.new(seed)
   var problem = random_problem(edit rng)
   strength = Size(1 + rng.below(problem.sizes.size))
-  legal = legal_rows(problem)
-  if rng.choice(legal) is some(row) {
+  if rng.choice(legal_rows(problem)) is some(row) {
     problem.required.push(List.filled_by(row.size, at => Pick { parameter: at, value: row[at] }))
   }
 
   solution = solve(problem, strength)
-  feasible = groups_of(legal, strength)
-  expect Set.of(legal).has_all(Set.of(solution.rows))
-  expect groups_of(solution.rows, strength) == feasible
+  falling = solution.impossible.map(group => group.reversed())
+  expect_correct(problem, strength, solution.rows, falling)
+  expect solution.impossible.is_sorted()
   expect problem.required.all(picks => contains(solution.rows[0], picks))
-
-  every_group = groups_of(legal_rows(Problem { ..problem, exclusions: [] }), strength)
-  impossible = every_group.difference(feasible).map(group => group.reversed())
-  expect solution.impossible == impossible.sorted()
 }
 
 // The seeds are fixed, so that even a quick run has enough ties to show a change in the rules.

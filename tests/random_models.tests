@@ -1,4 +1,5 @@
-// Checks the rules in NOTES.md through the public calls, against a list of every possible row.
+// Checks what must always hold (see NOTES.md) on small random models, through the public calls and
+// against a list of every possible row.
 
 import covering { Choice, Model }
 import random
@@ -44,6 +45,37 @@ fn add_parameters(edit rng: random.Rng, edit model: Model) -> List<List<Choice>>
   })
 }
 
+// Checks the model's table or refusal, given its required rows and all of its legal ones.
+fn expect_right_answer(
+  model: Model,
+  strength: Int,
+  columns: [List<Choice>],
+  required: [List<Choice>],
+  legal: [List<Choice>],
+) {
+  first_illegal = required.find_where(choices => not legal.any(row => has_all(row, choices)))
+  table = model.generate(strength) catch :illegal_row(refused) {
+    conflict = refused.conflict.choices
+    expect first_illegal == refused.position
+    expect has_all(required[refused.position], conflict) and Set.of(conflict).size == conflict.size
+    expect not legal.any(row => has_all(row, conflict))
+    return
+  }
+
+  rows = table.rows.map(row => row.choices)
+  expect first_illegal is none
+  for at, choices in required { expect has_all(rows[at], choices) }
+  expect Set.of(legal).has_all(Set.of(rows))
+  for at in required.size..rows.size { expect not is_spare(rows, at, strength) }
+
+  feasible = groups_of(legal, strength)
+  impossible = groups_of(every_row(columns), strength).difference(feasible)
+  expect groups_of(rows, strength) == feasible
+  expect Set.of(table.impossible.map(group => group.choices)) == impossible
+  expect table.impossible.size == impossible.size
+  expect model.generate(strength) == table
+}
+
 test "a random model's table follows every rule" (seed: u32) {
   var rng = random.new(seed), model = Model.new()
   columns = add_parameters(edit rng, edit model)
@@ -54,27 +86,7 @@ test "a random model's table follows every rule" (seed: u32) {
   strength = 1 + rng.below(columns.size)
 
   legal = every_row(columns).filter(row => not exclusions.any(choices => has_all(row, choices)))
-  first_illegal = required.find_where(choices => not legal.any(row => has_all(row, choices)))
-  table = model.generate(strength) catch :illegal_row(refused) {
-    expect first_illegal == refused.position
-    expect has_all(required[refused.position], refused.conflict.choices)
-    expect not legal.any(row => has_all(row, refused.conflict.choices))
-    return
-  }
-
-  rows = table.rows.map(row => row.choices)
-  expect first_illegal is none
-  for at, choices in required { expect has_all(rows[at], choices) }
-  expect Set.of(legal).has_all(Set.of(rows))
-  for at in required.size..rows.size { expect not rows[..at].has(rows[at]) }
-  for at in required.size..rows.size { expect not is_spare(rows, at, strength) }
-
-  feasible = groups_of(legal, strength)
-  impossible = groups_of(every_row(columns), strength).difference(feasible)
-  expect groups_of(rows, strength) == feasible
-  expect Set.of(table.impossible.map(group => group.choices)) == impossible
-  expect table.impossible.size == impossible.size
-  expect model.generate(strength) == table
+  expect_right_answer(model, strength, columns, required, legal)
 }
 
 // The choices may be repeated, and several may be for one parameter.
@@ -142,19 +154,11 @@ test "rules give the same report or refusal as excluding each row that they forb
   for row in forbidden { by_hand.exclude(row) }
   legal = every_row(columns).filter(row => not forbidden.has(row))
   strength = 1 + rng.below(columns.size)
-  table = model.generate(strength) catch :illegal_row(refused) {
-    conflict = refused.conflict.choices
-    expect refused_position(by_hand) == refused.position
-    expect has_all(required[refused.position], conflict) and Set.of(conflict).size == conflict.size
-    expect not legal.any(row => has_all(row, conflict))
-    return
+  expect_right_answer(model, strength, columns, required, legal)
+
+  refused = refused_position(model)
+  expect refused == refused_position(by_hand)
+  if refused is none {
+    expect model.generate(strength).impossible == by_hand.generate(strength).impossible
   }
-
-  expect table.impossible == by_hand.generate(strength).impossible
-
-  rows = table.rows.map(row => row.choices)
-  expect rows.all(row => legal.has(row)) and groups_of(rows, strength) == groups_of(legal, strength)
-  for at, choices in required { expect has_all(rows[at], choices) }
-  for at in required.size..rows.size { expect not rows[..at].has(rows[at]) }
-  for at in required.size..rows.size { expect not is_spare(rows, at, strength) }
 }

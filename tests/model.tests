@@ -1,7 +1,7 @@
 // These tests see only what a user of the package would.
 
 import covering { Choice, Model, Refusal }
-import ./helpers { message, switches, texts }
+import ./helpers { choices, lines, message, model_of, numbered, switches, texts, words }
 
 type Os = linux | mac | windows
 
@@ -56,6 +56,37 @@ test "an earlier table's rows can be required of a larger model" {
   for row in earlier { model.require_row(row.choices) }
   rows = model.generate(3).rows
   for at, row in earlier { expect rows[at].choices.starts_with(row.choices) }
+}
+
+test "a table's own rows are enough when they're required" {
+  var model = model_of(numbered(4, 3))
+  rows = model.generate().rows
+  for row in rows { model.require_row(row.choices) }
+  expect rows.size == 11 and model.generate().rows == rows
+}
+
+test "a copy of a model is its own" {
+  original = switches(2)
+  var changed = copy original
+  expect lines(changed.generate()) == words("00 10 01 11")
+
+  changed.exclude(choices("p0=1 p1=1"))
+  expect lines(changed.generate()) == words("00 10 01")
+  expect texts(changed.generate().impossible) == ["p0=1, p1=1"]
+  expect lines(original.generate()) == words("00 10 01 11")
+  expect original.generate().impossible.is_empty()
+}
+
+test "choices that print alike stay apart" {
+  var model = Model.new()
+  first = model.add_parameter("a", ["b=c", ""])
+  second = model.add_parameter("a=b", ["c", "x, y"])
+  model.exclude([first.set_to("b=c"), second.set_to("c")])
+  table = model.generate()
+  expect table.rows.map(row => (first.value_in(row), second.value_in(row)))
+    == [("", "c"), ("b=c", "x, y"), ("", "x, y")]
+  expect table.impossible.map(pair => (first.value_in(pair), second.value_in(pair)))
+    == [("b=c", "c")]
 }
 
 test "a row that's required twice is kept twice" {
@@ -155,6 +186,16 @@ test "a strength has to be from 1 to the number of parameters" {
   expect switches(3).generate(1).rows.size == 2 and switches(3).generate(3).rows.size == 8
   expect Model.new().generate(1) fails :strength_out_of_range(1)
   expect switches(100).generate(50) fails :too_many_groups
+}
+
+test "a bad strength is refused before an illegal row" {
+  var model = switches(2)
+  model.exclude(choices("p0=1"))
+  model.require_row(choices("p0=1"))
+  expect message(() => _ = model.generate(3))
+    == "the strength is 3, but has to be from 1 to the number of parameters"
+  expect message(() => _ = model.generate(2))
+    == "required row 0 is illegal, since no legal row has p0=1"
 }
 
 // No machine could cover this many groups, so an illegal required row stops generate once it has

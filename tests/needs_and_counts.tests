@@ -1,7 +1,7 @@
 // These tests see only what a user of the package would.
 
 import covering { Choice, Combination, Model, RuleRefusal }
-import ./helpers { choices, message, model_of, switches, texts }
+import ./helpers { choices, lines, message, model_of, switches, texts, words }
 
 fn toolchains(systems: Str) -> Model {
   var model = model_of(["os {systems}", "cc gcc msvc", "bits 32 64"])
@@ -50,6 +50,18 @@ test "a parameter in both of a need's lists is blamed once" {
     == "required row 0 is illegal, since no legal row has os=mac"
 }
 
+test "a ring of needs that can't be met leaves no rows, and every pair is reported" {
+  var model = switches(3)
+  for at in 0..3 {
+    for value in 0..2 {
+      model.add_need(choices("p{at}={value}"), choices("p{(at + 1) % 3}={1 - value}"))
+    }
+  }
+
+  table = model.generate()
+  expect table.rows.is_empty() and table.impossible.size == 12
+}
+
 fn recipes() -> Model {
   model_of(["salt none low high", "sugar none low high", "heat off on"])
 }
@@ -96,6 +108,14 @@ test "a count that's added later fills in a required row, or refuses it" {
     == "required row 1 is illegal, since no legal row has p0=0, p1=0, p2=0"
 }
 
+test "a required row may use a count up" {
+  var model = switches(4)
+  model.add_count(all_on(), least: 1, most: 1)
+  model.require_row(choices("p2=1"))
+  table = model.generate(1)
+  expect lines(table) == words("0010 1000 0100 0001") and table.impossible.is_empty()
+}
+
 fn mild_when_hot() -> Model {
   var model = recipes()
   doses = choices("salt=low salt=high sugar=low sugar=high salt=low")
@@ -139,6 +159,18 @@ test "a mistake in a rule is refused, and leaves the earlier rules as they were"
 
   strength = each(2, 3)
   expect model.generate(strength) == mild_when_hot().generate(strength)
+}
+
+test "a rule with several mistakes is refused for the first that applies" {
+  var model = switches(2)
+  expect message(() => model.add_need(choices("p9=1"), [])) == "the model has no p9=1"
+  expect message(() => model.add_count(choices("p8=1"), least: -1, condition: choices("p9=1")))
+    == "the model has no p8=1"
+  expect message(() => model.add_count([], least: -1)) == "a count has to count at least one choice"
+  expect message(() => model.add_count(choices("p0=1"), least: -1, most: -2))
+    == "a count's least is -1, but can't be negative"
+  expect message(() => model.add_count(choices("p0=1"), least: 3, most: 2))
+    == "a count's most is 2, which is below its least of 3"
 }
 
 test "a rule that rules out nothing is accepted" {

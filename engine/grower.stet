@@ -7,14 +7,12 @@
 import ./counting { has_too_many_groups }
 import ./draft { Draft }
 import ./problem { Pick, Problem, same_picks, shows }
-import ./solver { Solver }
+import ./solver { Conflict, Solver }
 import ./tally { Numbering, Tally }
 
 // illegal_row has the position of the first illegal required row, and some of its picks that no
 // legal row has all of.
 pub type Refusal = too_many_groups | illegal_row(Size, List<Pick>)
-
-data Conflict { picks: List<Pick> }
 
 // The rows begin with the required ones, in their order.
 pub data Solution { rows: List<List<Size>>, impossible: List<List<Pick>> }
@@ -259,7 +257,8 @@ fn Grower.rows_that_can_take(edit self, picks: [Pick], candidates: [Size]) -> Li
   var able = List<Size>()
   for at in candidates {
     var row = copy @rows[at]
-    if @solver.fix(edit row, picks) is :solved { able.push(at) }
+    @solver.fix(edit row, picks) catch _ { continue }
+    able.push(at)
   }
 
   able
@@ -313,9 +312,12 @@ fn Grower.try_to_place(edit self, at: Size, picks: [Pick]) -> Bool {
     return false
   }
 
-  if @solver.fix(edit @rows[at], picks) is :solved { return true }
-  if @solver.budgets.used_up(@rows[at], picks) is some(budget) { @used_up[at] = budget }
-  false
+  @solver.fix(edit @rows[at], picks) catch _ {
+    if @solver.budgets.used_up(@rows[at], picks) is some(budget) { @used_up[at] = budget }
+    return false
+  }
+
+  true
 }
 
 // Returns a legal row with only the picks fixed.
@@ -327,7 +329,7 @@ fn Grower.row_for(edit self, picks: [Pick]) -> Draft fails Conflict {
   }
 
   var row = @blank else fail Conflict { picks: [] }
-  if @solver.fix(edit row, picks) is :conflict(blamed) { fail Conflict { picks: blamed } }
+  @solver.fix(edit row, picks)
   row
 }
 

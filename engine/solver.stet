@@ -22,10 +22,8 @@ const max_learned_size = 2
 // comparing them all at every step was measured to take minutes.
 const max_bans_compared = 32
 
-// A conflict holds picks that no legal row has all of.
-pub type Outcome = solved | conflict(List<Pick>)
-
-data Conflict { picks: List<Pick> }
+// Picks that no legal row has all of.
+pub data Conflict { picks: List<Pick> }
 
 // What a search does next: it ends, retreats from a conflict, or decides a parameter.
 type Move = finish | retreat(List<Term>) | decide(Size)
@@ -76,7 +74,7 @@ pub fn Solver.blank_draft(edit self) -> Draft? {
 
 // Fixes the picks in a legal draft, and changes its other free values to keep it legal. After a
 // conflict the draft is as it was, and each pick that's blamed was either given or already fixed.
-pub fn Solver.fix(edit self, edit draft: Draft, picks: [Pick]) -> Outcome {
+pub fn Solver.fix(edit self, edit draft: Draft, picks: [Pick]) fails Conflict {
   require every pick in picks {
     pick.parameter < @problem.sizes.size and pick.value < @problem.sizes[pick.parameter]
   }
@@ -84,13 +82,14 @@ pub fn Solver.fix(edit self, edit draft: Draft, picks: [Pick]) -> Outcome {
   proved require draft.is_legal(@problem)
   claim never panics
   claim @problem == old @problem
-  claim match result {
-    :solved => draft.is_legal(@problem) and draft.keeps(old draft) and draft.holds(picks)
-    :conflict(blamed) => {
-      draft == old draft
-        and @problem.rules_out(blamed)
-        and every pick in blamed { picks.has(pick) or draft.holds_pick(pick) }
-    }
+  claim if succeeds {
+    draft.is_legal(@problem) and draft.keeps(old draft) and draft.holds(picks)
+  }
+
+  claim if fails Conflict { picks: blamed } {
+    draft == old draft
+      and @problem.rules_out(blamed)
+      and every pick in blamed { picks.has(pick) or draft.holds_pick(pick) }
   }
 
   var trial = copy draft, suspects = List<Size>(), suspect_rules = List<Size>()
@@ -108,7 +107,7 @@ pub fn Solver.fix(edit self, edit draft: Draft, picks: [Pick]) -> Outcome {
 
     current = Pick { parameter: pick.parameter, value: trial.values[pick.parameter] }
     if current != pick {
-      if trial.is_fixed[pick.parameter] { return :conflict([current, pick]) }
+      if trial.is_fixed[pick.parameter] { fail Conflict { picks: [current, pick] } }
       spec before = trial.values
       trial.values[pick.parameter] = pick.value
       suspects.append(@bans.broken_with(trial.values, pick))
@@ -122,23 +121,21 @@ pub fn Solver.fix(edit self, edit draft: Draft, picks: [Pick]) -> Outcome {
 
   // Most calls need no search, either because the picks break a ban by themselves or break nothing.
   for at in suspects {
-    if trial.has_all(@bans.all[at]) { return :conflict(@bans.all[at]) }
+    if trial.has_all(@bans.all[at]) { fail Conflict { picks: @bans.all[at] } }
   }
 
   if suspects.is_empty() and suspect_rules.is_empty() {
     draft = trial
-    return :solved
+    return
   }
 
   for pick in picks {
-    if @clashes.conflict(trial, pick) is some(terms) { return :conflict(trial.picks_for(terms)) }
+    if @clashes.conflict(trial, pick) is some(terms) {
+      fail Conflict { picks: trial.picks_for(terms) }
+    }
   }
 
-  draft = @repaired(trial, suspects, suspect_rules) catch conflict {
-    return :conflict(conflict.picks)
-  }
-
-  :solved
+  draft = @repaired(trial, suspects, suspect_rules)
 }
 
 // Changes free values until the draft is legal, given the positions of bans and rules that it may

@@ -6,6 +6,12 @@ import ./rule { Rule }
 
 fn pick(parameter: Size, value: Size) -> Pick { Pick { parameter, value } }
 
+// Fixes the picks, or else returns those that are blamed.
+fn try_fix(edit solver: Solver, edit draft: Draft, picks: [Pick]) -> List<Pick>? {
+  solver.fix(edit draft, picks) catch conflict { return conflict.picks }
+  none
+}
+
 test "picks are fixed exactly when some legal row has them" (seed: u32) {
   var rng = random.new(seed)
   problem = random_problem(edit rng)
@@ -30,12 +36,11 @@ fn expect_exact_fixes(edit rng: random.Rng, problem: Problem) {
     picks = random_picks(edit rng, problem.sizes, 2).filter(each => draft.has_room_for(each))
     wanted = fixed + picks
     before = draft
-    match solver.fix(edit draft, picks) {
-      :solved => fixed = wanted
-      :conflict(blamed) => {
-        expect draft == before and blamed.all(each => wanted.has(each))
-        expect not legal.any(row => contains(row, blamed))
-      }
+    if try_fix(edit solver, edit draft, picks) is some(blamed) {
+      expect draft == before and blamed.all(each => wanted.has(each))
+      expect not legal.any(row => contains(row, blamed))
+    } else {
+      fixed = wanted
     }
 
     expect legal.has(draft.values) and contains(draft.values, fixed)
@@ -50,8 +55,8 @@ test "a conflict is followed along a chain, and blames only its ends" {
   exclusions = List.filled_by(200, at => [pick(at, 1), pick(at + 1, 0)].list())
   var solver = Solver(Problem { sizes: List.filled(202, Size(2)), exclusions })
   var draft = solver.blank_draft() else panic("all zeros is legal")
-  :conflict(blamed) =
-    solver.fix(edit draft, [pick(0, 1), pick(200, 0), pick(201, 1)]) else panic("no conflict")
+  blamed = try_fix(edit solver, edit draft, [pick(0, 1), pick(200, 0), pick(201, 1)])
+    else panic("no conflict")
 
   expect Set.of(blamed) == Set.of([pick(0, 1), pick(200, 0)])
 }
@@ -66,7 +71,7 @@ test "choices that have nothing to do with a conflict aren't retried" {
 
   var solver = Solver(Problem { sizes: List.filled(64, Size(3)), exclusions })
   var draft = solver.blank_draft() else panic("all zeros is legal")
-  expect solver.fix(edit draft, [pick(0, 1)]) == :conflict([pick(0, 1)])
+  expect try_fix(edit solver, edit draft, [pick(0, 1)]) == [pick(0, 1)]
 }
 
 test "a dead end isn't explored twice" {
@@ -81,8 +86,8 @@ test "a dead end isn't explored twice" {
 
   var solver = Solver(Problem { sizes: List.filled(20, Size(40)), exclusions })
   var draft = solver.blank_draft() else panic("0, 1, 2 and so on is legal")
-  expect solver.fix(edit draft, [pick(0, 21)]) == :conflict([pick(0, 21)])
-  expect solver.fix(edit draft, [pick(0, 20)]) is :solved
+  expect try_fix(edit solver, edit draft, [pick(0, 21)]) == [pick(0, 21)]
+  expect try_fix(edit solver, edit draft, [pick(0, 20)]) is none
   expect draft.values == List.filled_by(20, at => Size(20 + at))
 }
 
@@ -96,7 +101,7 @@ test "values that a count treats alike aren't retried" {
   rules = [Rule { condition: [], counted, least: 0, most: 40 }].list()
   var solver = Solver(Problem { sizes: List.filled(61, Size(3)), exclusions, rules })
   var draft = solver.blank_draft() else panic("all zeros is legal")
-  expect solver.fix(edit draft, [pick(0, 1)]) == :conflict([pick(0, 1)])
+  expect try_fix(edit solver, edit draft, [pick(0, 1)]) == [pick(0, 1)]
 }
 
 test "values that a condition treats alike aren't retried" {
@@ -106,7 +111,7 @@ test "values that a condition treats alike aren't retried" {
   rules = [Rule { condition, counted: [dosed(0)], least: 1, most: 1 }].list()
   var solver = Solver(Problem { sizes: List.filled(61, Size(3)), exclusions, rules })
   var draft = solver.blank_draft() else panic("all ones is legal")
-  expect solver.fix(edit draft, [pick(0, 0)]) == :conflict([pick(0, 0)])
+  expect try_fix(edit solver, edit draft, [pick(0, 0)]) == [pick(0, 0)]
 }
 
 test "a dead end is learned even if it blames several terms of one parameter" {
@@ -124,6 +129,6 @@ test "a dead end is learned even if it blames several terms of one parameter" {
   var solver = Solver(Problem { sizes: List.filled(20, Size(20)), exclusions: [], rules })
   var draft = solver.blank_draft() else panic("all zeros is legal")
   ends = [pick(0, 5), pick(19, 4)]
-  :conflict(blamed) = solver.fix(edit draft, ends) else panic("no conflict")
+  blamed = try_fix(edit solver, edit draft, ends) else panic("no conflict")
   expect Set.of(blamed) == Set.of(ends)
 }

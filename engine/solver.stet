@@ -25,7 +25,11 @@ const max_bans_compared = 32
 // Picks that no legal row has all of.
 pub data Conflict { picks: List<Pick> }
 
-// What a search does next: it ends, retreats from a conflict, or decides a parameter.
+// The positions of the bans and the rules that a draft may break.
+data Suspects { bans: List<Size> = [], rules: List<Size> = [] }
+
+// What a search does next: it ends, retreats from fixed terms that no legal row meets, or decides a
+// parameter.
 type Move = finish | retreat(List<Term>) | decide(Size)
 
 // The bans are the exclusions, and then the conflicts that were learned.
@@ -67,9 +71,12 @@ pub fn Solver.blank_draft(edit self) -> Draft? {
 
   width = @problem.sizes.size
   draft = Draft { values: List.filled(width, Size(0)), is_fixed: List.filled(width, false) }
-  every_ban = List.filled_by(@bans.all.size, at => Size(at))
-  every_rule = List.filled_by(@rules.all.size, at => Size(at))
-  @repaired(draft, every_ban, every_rule) catch _ { none }
+  everything = Suspects {
+    bans: List.filled_by(@bans.all.size, at => Size(at)),
+    rules: List.filled_by(@rules.all.size, at => Size(at)),
+  }
+
+  @repaired(draft, everything) catch _ { none }
 }
 
 // Fixes the picks in a legal draft, and changes its other free values to keep it legal. After a
@@ -92,7 +99,7 @@ pub fn Solver.fix(edit self, edit draft: Draft, picks: [Pick]) fails Conflict {
       and every pick in blamed { picks.has(pick) or draft.holds_pick(pick) }
   }
 
-  var trial = copy draft, suspects = List<Size>(), suspect_rules = List<Size>()
+  var trial = copy draft, suspects = Suspects {}
   for pick in picks {
     invariant every each: Pick {
       if trial.holds_pick(each) { picks.has(each) or draft.holds_pick(each) }
@@ -100,8 +107,7 @@ pub fn Solver.fix(edit self, edit draft: Draft, picks: [Pick]) fails Conflict {
 
     // The draft was legal, so only a ban or a rule that has a changed value can be broken.
     invariant @has_every_broken(trial.values, suspects)
-    invariant @rules.has_every_broken(trial.values, suspect_rules)
-    invariant every at in suspects {
+    invariant every at in suspects.bans {
       every each in @bans.all[at] { each.parameter < trial.values.size }
     }
 
@@ -110,21 +116,22 @@ pub fn Solver.fix(edit self, edit draft: Draft, picks: [Pick]) fails Conflict {
       if trial.is_fixed[pick.parameter] { fail Conflict { picks: [current, pick] } }
       spec before = trial.values
       trial.values[pick.parameter] = pick.value
-      suspects.append(@bans.broken_with(trial.values, pick))
-      affected = @rules.suspects_with(trial.values, pick)
-      proof @rules.change_is_covered(before, trial.values, pick.parameter, suspect_rules, affected)
-      suspect_rules.append(affected)
+      newest = @suspects_with(trial.values, pick)
+      proof @rules.change_is_covered(
+        before, trial.values, pick.parameter, suspects.rules, newest.rules,
+      )
+      suspects.append(newest)
     }
 
     trial.is_fixed[pick.parameter] = true
   }
 
   // Most calls need no search, either because the picks break a ban by themselves or break nothing.
-  for at in suspects {
+  for at in suspects.bans {
     if trial.has_all(@bans.all[at]) { fail Conflict { picks: @bans.all[at] } }
   }
 
-  if suspects.is_empty() and suspect_rules.is_empty() {
+  if suspects.bans.is_empty() and suspects.rules.is_empty() {
     draft = trial
     return
   }
@@ -135,20 +142,24 @@ pub fn Solver.fix(edit self, edit draft: Draft, picks: [Pick]) fails Conflict {
     }
   }
 
-  draft = @repaired(trial, suspects, suspect_rules)
+  draft = @repaired(trial, suspects)
 }
 
-// Changes free values until the draft is legal, given the positions of bans and rules that it may
-// break.
-fn Solver.repaired(
-  edit self,
-  take draft: Draft,
-  take newest: List<Size>,
-  take newest_rules: List<Size>,
-) -> Draft fails Conflict {
+// Returns what the row may break because it has just been given the pick.
+inline fn Solver.suspects_with(self, row: [Size], pick: Pick) -> Suspects {
+  Suspects { bans: @bans.broken_with(row, pick), rules: @rules.suspects_with(row, pick) }
+}
+
+fn Suspects.append(edit self, take others: Suspects) {
+  @bans.append(take others.bans)
+  @rules.append(take others.rules)
+}
+
+// Changes free values until the draft is legal. The newest suspects are at first all that it may
+// break, and then what each step adds.
+fn Solver.repaired(edit self, take draft: Draft, take newest: Suspects) -> Draft fails Conflict {
   proved require is_row(@problem.sizes, draft.values) and draft.is_fixed.size == draft.values.size
   proved require @has_every_broken(draft.values, newest)
-  proved require @rules.has_every_broken(draft.values, newest_rules)
   claim @problem == old @problem
   claim if succeeds {
     result.is_legal(@problem) and result.keeps(old draft) and result.is_fixed == old draft.is_fixed
@@ -157,66 +168,155 @@ fn Solver.repaired(
   claim if fails Conflict { picks } { (old draft).holds(picks) and @problem.rules_out(picks) }
   claim terminates
 
-  var trail = Trail(draft, proof_only(@problem))
-  var suspects = List<Size>(), suspect_rules = List<Size>(), clash: List<Term>? = none
+  var trail = Trail(draft, proof_only(@problem)), older = Suspects {}, clash: List<Term>? = none
   loop {
     invariant @problem == old @problem and trail.problem == @problem and trail.start == old draft
-    invariant @has_every_broken(trail.draft.values, suspects + newest)
-    invariant @rules.has_every_broken(trail.draft.values, suspect_rules + newest_rules)
+    invariant @has_every_broken_among(trail.draft.values, older, newest)
     invariant if clash is some(terms) { trail.draft.settles(terms) and @problem.forbids(terms) }
     decreases trail.work_left()
 
-    // A dead end goes last, where it's seen before any more is decided.
-    suspects.extend(newest)
-    if newest.first_where(at => trail.draft.has_all(@bans.all[at])) is some(at) {
-      suspects.push(at)
-    }
-
-    var move = @next_move(trail.draft, edit suspects)
-    if @rules.tightest_breach(trail.draft, edit suspect_rules, newest_rules) is some(breach) {
-      move = move.with_breach(trail.draft, breach)
-    }
-
-    if clash.take() is some(conflict) { move = :retreat(conflict) }
-    if move is :decide(parameter) and @budgets.conflict(trail.draft, parameter) is some(conflict) {
-      move = :retreat(conflict)
-    }
-
-    step = match take move {
+    step = match @next_move(trail.draft, edit older, newest, clash) {
       :finish => return trail.finish()
-      :retreat(conflict) => @back_up(edit trail, conflict)
+      :retreat(dead_end) => @back_up(edit trail, dead_end)
       :decide(parameter) => Step { parameter, untried: @values_to_try(trail.draft, parameter) }
     }
 
     spec before = trail.draft.values
     pick = trail.push(step)
     clash = @clashes.conflict(trail.draft, pick)
-    newest = @bans.broken_with(trail.draft.values, pick)
-    newest_rules = @rules.suspects_with(trail.draft.values, pick)
+    newest = @suspects_with(trail.draft.values, pick)
     proof @rules.change_is_covered(
-      before, trail.draft.values, pick.parameter, suspect_rules, newest_rules,
+      before, trail.draft.values, pick.parameter, older.rules, newest.rules,
     )
   }
 }
 
-// Returns the move to make if a rule is broken too. A dead end comes first, and then a broken ban,
-// since that usually leaves less choice than a count does.
-fn Move.with_breach(take self, draft: Draft, take breach: List<Term>) -> Move {
-  proved require meets(draft.values, breach) and draft.is_fixed.size == draft.values.size
+// Adds the newest suspects to the older ones, and chooses a move. The clash is one that the last
+// step ran into.
+fn Solver.next_move(
+  self,
+  draft: Draft,
+  edit older: Suspects,
+  newest: Suspects,
+  take clash: List<Term>?,
+) -> Move {
+  proved require is_row(@problem.sizes, draft.values) and draft.is_fixed.size == draft.values.size
+  proved require @has_every_broken_among(draft.values, older, newest)
+  proved require if clash is some(terms) { draft.settles(terms) and @problem.forbids(terms) }
+  claim @has_every_broken(draft.values, older)
+  claim result.is_valid(draft, @problem)
+  claim if result is :finish { @problem.allows(draft.values) }
   claim never panics
-  claim result is not :finish
-  claim result == old self or match result {
-    :finish => false
-    :retreat(conflict) => conflict == old breach and draft.settles(conflict)
-    :decide(parameter) => parameter < draft.is_fixed.size and not draft.is_fixed[parameter]
+  claim terminates
+
+  // These also bring the suspects up to date, so both run whichever move is made.
+  for_bans = @move_for_bans(draft, edit older.bans, newest.bans)
+  for_rules = @move_for_rules(draft, edit older.rules, newest.rules)
+
+  // The first of these that applies wins. Any dead end comes before a decision, and a ban comes
+  // before a rule, since it usually leaves less choice than a count does.
+  if take clash is some(dead_end) { return :retreat(dead_end) }
+  if for_bans is :retreat(_) { return for_bans }
+  if for_rules is :retreat(_) { return for_rules }
+  if for_bans is :decide(parameter) { return @decide_within_budgets(draft, parameter) }
+  if for_rules is :decide(parameter) { return @decide_within_budgets(draft, parameter) }
+  :finish
+}
+
+// Decides the parameter, unless a budget that counts it is already overspent.
+fn Solver.decide_within_budgets(self, draft: Draft, parameter: Size) -> Move {
+  proved require is_row(@problem.sizes, draft.values) and draft.is_fixed.size == draft.values.size
+  proved require parameter < draft.is_fixed.size and not draft.is_fixed[parameter]
+  claim result.is_valid(draft, @problem) and result is not :finish
+  claim never panics
+
+  dead_end = @budgets.conflict(draft, parameter) else return :decide(parameter)
+  :retreat(dead_end)
+}
+
+// Returns the move that the bans alone call for. It looks at the last suspects, and drops those
+// that aren't broken. Of their free parameters it chooses the one with the fewest values left,
+// which fails soonest if it fails.
+fn Solver.move_for_bans(self, draft: Draft, edit suspects: List<Size>, newest: [Size]) -> Move {
+  proved require is_row(@problem.sizes, draft.values) and draft.is_fixed.size == draft.values.size
+  proved require @has_every_broken_ban(draft.values, suspects + newest)
+  claim @has_every_broken_ban(draft.values, suspects)
+  claim result.is_valid(draft, @problem)
+  claim if result is :finish {
+    every exclusion in @problem.exclusions { not shows(draft.values, exclusion) }
   }
 
-  if self is :retreat(_) { return self }
-  if breach.first_where(term => not draft.is_fixed[term.parameter]) is some(free) {
-    return if self is :finish { :decide(free.parameter) } else { self }
+  claim never panics
+
+  suspects.extend(newest)
+  if suspects.is_empty() { return :finish }
+
+  // A dead end goes last, where it's seen before any more is decided.
+  if newest.first_where(at => draft.has_all(@bans.all[at])) is some(at) { suspects.push(at) }
+
+  var move = Move.finish, fewest = Int.max_value(), broken = List<Size>(), seen = List<Size>()
+  broken.reserve(max_bans_compared)
+  seen.reserve(max_bans_compared)
+
+  // A parameter with one value left is forced, so nothing is gained by looking further.
+  while fewest > 1 and broken.size < max_bans_compared {
+    // No broken exclusion is dropped, so none is broken if both lists end up empty.
+    invariant @has_every_broken_ban(draft.values, suspects + broken)
+    invariant match move {
+      :finish => broken.is_empty() and seen.is_empty() and fewest == Int.max_value()
+      :retreat(_) => false
+      :decide(parameter) => parameter < draft.is_fixed.size and not draft.is_fixed[parameter]
+    }
+
+    decreases suspects.size
+
+    at = suspects.pop() else break
+    if not has_picks(draft.values, @bans.all[at]) or broken.has(at) { continue }
+    broken.push(at)
+    if draft.has_all(@bans.all[at]) {
+      move = :retreat(@bans.all[at].map(pick => Term.of(pick)))
+      break
+    }
+
+    for done, pick in @bans.all[at] {
+      invariant match move {
+        :finish =>
+          seen.is_empty() and fewest == Int.max_value() and draft.holds(@bans.all[at][..done])
+        :retreat(_) => false
+        :decide(parameter) => parameter < draft.is_fixed.size and not draft.is_fixed[parameter]
+      }
+
+      if draft.is_fixed[pick.parameter] or seen.has(pick.parameter) { continue }
+      seen.push(pick.parameter)
+      left = @values_left(draft, pick.parameter, fewest)
+      if left < fewest {
+        move = :decide(pick.parameter)
+        fewest = left
+      }
+    }
   }
 
-  :retreat(breach)
+  broken.reverse()
+  suspects.append(broken)
+  move
+}
+
+// Returns the move that the rules alone call for, which is to mend their tightest breach.
+fn Solver.move_for_rules(self, draft: Draft, edit suspects: List<Size>, newest: [Size]) -> Move {
+  proved require is_row(@problem.sizes, draft.values) and draft.is_fixed.size == draft.values.size
+  proved require @rules.has_every_broken(draft.values, suspects + newest)
+  claim @rules.has_every_broken(draft.values, suspects)
+  claim result.is_valid(draft, @problem)
+  claim if result is :finish {
+    every rule in @problem.rules { rule.allows(draft.values) }
+  }
+
+  claim never panics
+  claim terminates
+
+  breach = @rules.tightest_breach(draft, edit suspects, newest) else return :finish
+  free = breach.first_where(term => not draft.is_fixed[term.parameter]) else return :retreat(breach)
+  :decide(free.parameter)
 }
 
 // Undoes steps as far as the last one that's to blame for the conflict and has another value to
@@ -276,67 +376,6 @@ fn is_worth_learning(conflict: [Term]) -> Bool {
   true
 }
 
-// Looks at the last suspects, and drops those that aren't broken. Of their free parameters it
-// chooses the one with the fewest values left, which fails soonest if it fails.
-fn Solver.next_move(self, draft: Draft, edit suspects: List<Size>) -> Move {
-  proved require is_row(@problem.sizes, draft.values) and draft.is_fixed.size == draft.values.size
-  proved require @has_every_broken(draft.values, suspects)
-  claim @has_every_broken(draft.values, suspects)
-  claim match result {
-    :finish => every exclusion in @problem.exclusions { not shows(draft.values, exclusion) }
-    :retreat(conflict) => draft.settles(conflict) and @problem.forbids(conflict)
-    :decide(parameter) => parameter < draft.is_fixed.size and not draft.is_fixed[parameter]
-  }
-
-  claim never panics
-
-  var move = Move.finish, fewest = Int.max_value(), broken = List<Size>(), seen = List<Size>()
-  broken.reserve(max_bans_compared)
-  seen.reserve(max_bans_compared)
-
-  // A parameter with one value left is forced, so nothing is gained by looking further.
-  while fewest > 1 and broken.size < max_bans_compared {
-    // No broken exclusion is dropped, so none is broken if both lists end up empty.
-    invariant @has_every_broken(draft.values, suspects + broken)
-    invariant match move {
-      :finish => broken.is_empty() and seen.is_empty() and fewest == Int.max_value()
-      :retreat(_) => false
-      :decide(parameter) => parameter < draft.is_fixed.size and not draft.is_fixed[parameter]
-    }
-
-    decreases suspects.size
-
-    at = suspects.pop() else break
-    if broken.has(at) or not has_picks(draft.values, @bans.all[at]) { continue }
-    broken.push(at)
-    if draft.has_all(@bans.all[at]) {
-      move = :retreat(@bans.all[at].map(pick => Term.of(pick)))
-      break
-    }
-
-    for done, pick in @bans.all[at] {
-      invariant match move {
-        :finish =>
-          seen.is_empty() and fewest == Int.max_value() and draft.holds(@bans.all[at][..done])
-        :retreat(_) => false
-        :decide(parameter) => parameter < draft.is_fixed.size and not draft.is_fixed[parameter]
-      }
-
-      if draft.is_fixed[pick.parameter] or seen.has(pick.parameter) { continue }
-      seen.push(pick.parameter)
-      left = @values_left(draft, pick.parameter, fewest)
-      if left < fewest {
-        move = :decide(pick.parameter)
-        fewest = left
-      }
-    }
-  }
-
-  broken.reverse()
-  suspects.append(broken)
-  move
-}
-
 // Counts the values of a free parameter that wouldn't be a dead end at once, up to the limit.
 fn Solver.values_left(self, draft: Draft, parameter: Size, limit: Int) -> Size {
   proved require is_row(@problem.sizes, draft.values) and draft.is_fixed.size == draft.values.size
@@ -387,8 +426,35 @@ fn Solver.values_to_try(self, draft: Draft, parameter: Size) -> List<Size> {
   values
 }
 
+// The claims are written in these terms, which are never compiled.
+
+// A retreat is from a real dead end, and only a free parameter is decided.
+spec fn Move.is_valid(self, draft: Draft, problem: Problem) -> Bool {
+  match self {
+    :finish => true
+    :retreat(dead_end) => draft.settles(dead_end) and problem.forbids(dead_end)
+    :decide(parameter) => parameter < draft.is_fixed.size and not draft.is_fixed[parameter]
+  }
+}
+
+// The suspects include every exclusion and rule that the row breaks.
+spec fn Solver.has_every_broken(self, row: [Size], suspects: Suspects) -> Bool {
+  @has_every_broken_ban(row, suspects.bans) and @rules.has_every_broken(row, suspects.rules)
+}
+
+// The same, for two lots of suspects together.
+spec fn Solver.has_every_broken_among(
+  self,
+  row: [Size],
+  older: Suspects,
+  newest: Suspects,
+) -> Bool {
+  @has_every_broken_ban(row, older.bans + newest.bans)
+    and @rules.has_every_broken(row, older.rules + newest.rules)
+}
+
 // The positions are of bans, and include every exclusion that the row breaks.
-spec fn Solver.has_every_broken(self, row: [Size], positions: [Size]) -> Bool {
+spec fn Solver.has_every_broken_ban(self, row: [Size], positions: [Size]) -> Bool {
   (every at in positions { at < @bans.all.size }) and every at, exclusion in @problem.exclusions {
     if shows(row, exclusion) {
       any each in positions { each == at }

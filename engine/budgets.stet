@@ -15,6 +15,8 @@ data Share { condition: List<Term> = [], terms: List<Term>, least: Size }
 // count's least is a budget too, for the terms that aren't met.
 data Budget { shares: List<Share> = [], rest: List<Term>, most: Size }
 
+pub type BudgetId { at: Size }
+
 // The position of a budget or a share, and its term for some parameter.
 data Mention { at: Size, term: Term }
 
@@ -58,14 +60,13 @@ pub fn Budgets.conflict(self, draft: Draft, parameter: Size) -> List<Term>? {
   none
 }
 
-// Returns the position of a budget that the fixed values have used up, and that the picks would add
-// to.
-pub fn Budgets.used_up(self, draft: Draft, picks: [Pick]) -> Size? {
+// Returns a budget that the fixed values have used up, and that the picks would add to.
+pub fn Budgets.used_up(self, draft: Draft, picks: [Pick]) -> BudgetId? {
   for pick in picks {
     for mention in @counting[pick.parameter] {
       budget = @all[mention.at]
       if mention.is_added_by(draft, pick) and budget.hits(draft) >= budget.most {
-        return mention.at
+        return BudgetId { at: mention.at }
       }
     }
   }
@@ -73,10 +74,12 @@ pub fn Budgets.used_up(self, draft: Draft, picks: [Pick]) -> Size? {
   none
 }
 
-// Whether fixing the picks would meet another term of the budget at this position.
-pub fn Budgets.would_add(self, at: Size, draft: Draft, picks: [Pick]) -> Bool {
+// Whether fixing the picks would meet another term of the budget.
+pub fn Budgets.would_add(self, budget: BudgetId, draft: Draft, picks: [Pick]) -> Bool {
   picks.any(pick => {
-    @counting[pick.parameter].any(mention => mention.at == at and mention.is_added_by(draft, pick))
+    @counting[pick.parameter].any(
+      mention => mention.at == budget.at and mention.is_added_by(draft, pick)
+    )
   })
 }
 

@@ -3,7 +3,19 @@
 // A group is `strength` picks for different parameters, listed from the highest parameter down. A
 // parameter's turn first gives it a value in the rows so far. It then settles the groups that begin
 // with that parameter: each gets a row, or is found impossible.
+//
+// A row that has reached a count's limit still has free cells, so it's offered pick after pick that
+// it can't take. Two shortcuts save that time, and neither changes which row gets a group:
+// - Sifting makes the offers fewer. A row that can't take a prefix, for whatever reason, is offered
+//   none of the groups that begin with it. That's no help without a prefix, as in extend_rows or at
+//   strength 1.
+// - Remembering a row's used-up budget makes each refusal cheaper, since the solver would count the
+//   whole row again. That needs no prefix, but a count with a condition has no budget.
+// So each covers what the other can't. Without the first, a small most with a condition on 100
+// switches was measured to take 30 times as long. Without the second, exactly one of 2,000 at
+// strength 1 took 100 times as long.
 
+import ./budgets { BudgetId }
 import ./counting { has_too_many_groups }
 import ./draft { Draft }
 import ./problem { Pick, Problem, same_picks, shows }
@@ -26,7 +38,7 @@ type Grower {
   impossible: List<List<Pick>> = [],
 
   // For some rows, by their positions, a budget that their fixed values have used up.
-  used_up: Map<Size, Size> = Map(),
+  used_up: Map<Size, BudgetId> = Map(),
 }
   claim every row in @rows { row.is_legal(@solver.problem) }
   claim every group in @impossible { @solver.problem.rules_out(group) }
@@ -209,7 +221,7 @@ fn Grower.settle_last(
   claim @added_only_under(old self, prefix) and @reports_only_before(prefix, max(low, high), 0)
 
   var holders = candidates.filter(at => @rows[at].has_all(prefix)), is_covered = List<Bool>()
-  var needs_sifting = not prefix.is_empty() and not @solver.problem.rules.is_empty()
+  var is_sifted = false
   for parameter in low..high {
     invariant @grew_from(old self) and @has_settled_all(prefix, low, parameter)
     invariant every at in holders { at < @rows.size and @rows[at].holds(prefix) }
@@ -217,9 +229,11 @@ fn Grower.settle_last(
     @mark_values(holders, parameter, edit is_covered)
     if not is_covered.has(false) { continue }
 
-    // A row that has reached a count's limit has free cells, and yet would refuse group after
-    // group.
-    if replace(edit needs_sifting, false) { candidates = @rows_that_can_take(prefix, candidates) }
+    // Most prefixes lack no group, so sifting waits until one is missing.
+    if not is_sifted {
+      @sift(prefix, edit candidates)
+      is_sifted = true
+    }
 
     open = candidates.filter(at => {
       not (@rows[at].is_fixed[parameter] and is_covered[@rows[at].values[parameter]])
@@ -249,19 +263,22 @@ fn Grower.settle_last(
   }
 }
 
-// Returns the candidates in which the picks could be fixed.
-fn Grower.rows_that_can_take(edit self, picks: [Pick], candidates: [Size]) -> List<Size> {
+// Drops the candidates in which the prefix couldn't be fixed.
+fn Grower.sift(edit self, prefix: [Pick], edit candidates: List<Size>) {
   claim @grew_from(old self) and @rows == old @rows and @impossible == old @impossible
   claim terminates
+
+  // Any row can take an empty prefix, and without rules no row has a limit to reach.
+  if prefix.is_empty() or @solver.problem.rules.is_empty() { return }
 
   var able = List<Size>()
   for at in candidates {
     var row = copy @rows[at]
-    @solver.fix(edit row, picks) catch _ { continue }
+    @solver.fix(edit row, prefix) catch _ { continue }
     able.push(at)
   }
 
-  able
+  candidates = able
 }
 
 // Sets a flag for each of the parameter's values, which says whether one of these rows has it
@@ -306,14 +323,12 @@ fn Grower.try_to_place(edit self, at: Size, picks: [Pick]) -> Bool {
   claim @grew_from(old self) and @impossible == old @impossible
   claim if result { at < @rows.size and @rows[at].holds(picks) }
 
-  // A full row is offered a value of each later parameter, and the solver would recount it each
-  // time.
-  if @used_up.get(at) is some(budget) and @solver.budgets.would_add(budget, @rows[at], picks) {
+  if @used_up.get(at) is some(budget) and @solver.would_overspend(budget, @rows[at], picks) {
     return false
   }
 
   @solver.fix(edit @rows[at], picks) catch _ {
-    if @solver.budgets.used_up(@rows[at], picks) is some(budget) { @used_up[at] = budget }
+    if @solver.used_up_budget(@rows[at], picks) is some(budget) { @used_up[at] = budget }
     return false
   }
 

@@ -7,7 +7,7 @@
 // left to links.stet and budgets.stet, since the search would need exponential time for them.
 
 import ./bans { Bans }
-import ./budgets { Budgets }
+import ./budgets { BudgetId, Budgets }
 import ./draft { Draft }
 import ./links { Clashes }
 import ./problem { Pick, Problem, has_picks, is_row, shows }
@@ -38,7 +38,7 @@ pub type Solver {
   bans: Bans,
   rules: Rulebook,
   clashes: Clashes,
-  pub readonly budgets: Budgets,
+  budgets: Budgets,
 }
   claim @clashes.problem == @problem and @budgets.problem == @problem
   claim @bans.fits(@problem.sizes) and @problem.exclusions.is_prefix_of(@bans.all)
@@ -143,6 +143,18 @@ pub fn Solver.fix(edit self, edit draft: Draft, picks: [Pick]) fails Conflict {
   }
 
   draft = @repaired(trial, suspects)
+}
+
+// Returns a budget that the draft's fixed values have used up, and that the picks would add to. It
+// stays used up as more is fixed, so the caller can keep it for would_overspend.
+pub fn Solver.used_up_budget(self, draft: Draft, picks: [Pick]) -> BudgetId? {
+  @budgets.used_up(draft, picks)
+}
+
+// Whether the picks would add to a budget that the draft has used up, so that fix would refuse
+// them. Unlike fix, this only looks at the picks' own parameters.
+pub fn Solver.would_overspend(self, used_up: BudgetId, draft: Draft, picks: [Pick]) -> Bool {
+  @budgets.would_add(used_up, draft, picks)
 }
 
 // Returns what the row may break because it has just been given the pick.

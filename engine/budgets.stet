@@ -17,14 +17,14 @@ data Budget { shares: List<Share> = [], rest: List<Term>, most: Size }
 
 pub type BudgetId { at: Size }
 
-// The position of a budget or a share, and its term for some parameter.
-data Mention { at: Size, term: Term }
+// A term, and the position of the budget or the share that it's in.
+data IndexedTerm { at: Size, term: Term }
 
 pub type Budgets {
   all: List<Budget>,
 
   // For each parameter, the budgets that count it.
-  counting: List<List<Mention>>,
+  counting: List<List<IndexedTerm>>,
   pub readonly problem: ProofOnly<Problem>,
 }
   claim every budget in @all { budget.holds_in(@problem) }
@@ -35,7 +35,7 @@ pub fn Budgets.new(problem: Problem) -> Budgets {
   claim result.problem == problem
 
   var all = problem.rules.flat_map(rule => budgets_of(rule, problem))
-  counting = mentions_by_parameter(problem.sizes.size, all.map(budget => budget.rest))
+  counting = index_by_parameter(problem.sizes.size, all.map(budget => budget.rest))
   if not all.is_empty() { split(edit all, problem) }
   Budgets { all, counting, problem: proof_only(problem) }
 }
@@ -48,8 +48,8 @@ pub fn Budgets.conflict(self, draft: Draft, parameter: Size) -> List<Term>? {
   claim never panics
   claim if result is some(terms) { draft.settles(terms) and @problem.forbids(terms) }
 
-  for mention in @counting[parameter] {
-    budget = @all[mention.at]
+  for entry in @counting[parameter] {
+    budget = @all[entry.at]
 
     // Without shares, a budget says no more than its rule does.
     if not budget.shares.is_empty() and budget.spent(draft) > budget.most {
@@ -63,10 +63,10 @@ pub fn Budgets.conflict(self, draft: Draft, parameter: Size) -> List<Term>? {
 // Returns a budget that the fixed values have used up, and that the picks would add to.
 pub fn Budgets.used_up(self, draft: Draft, picks: [Pick]) -> BudgetId? {
   for pick in picks {
-    for mention in @counting[pick.parameter] {
-      budget = @all[mention.at]
-      if mention.is_added_by(draft, pick) and budget.hits(draft) >= budget.most {
-        return BudgetId { at: mention.at }
+    for entry in @counting[pick.parameter] {
+      budget = @all[entry.at]
+      if entry.is_added_by(draft, pick) and budget.hits(draft) >= budget.most {
+        return BudgetId { at: entry.at }
       }
     }
   }
@@ -77,20 +77,18 @@ pub fn Budgets.used_up(self, draft: Draft, picks: [Pick]) -> BudgetId? {
 // Whether fixing the picks would meet another term of the budget.
 pub fn Budgets.would_add(self, budget: BudgetId, draft: Draft, picks: [Pick]) -> Bool {
   picks.any(pick => {
-    @counting[pick.parameter].any(
-      mention => mention.at == budget.at and mention.is_added_by(draft, pick)
-    )
+    @counting[pick.parameter].any(entry => entry.at == budget.at and entry.is_added_by(draft, pick))
   })
 }
 
-fn Mention.is_added_by(self, draft: Draft, pick: Pick) -> Bool {
+fn IndexedTerm.is_added_by(self, draft: Draft, pick: Pick) -> Bool {
   @term.admits(pick.value) and not draft.is_fixed[pick.parameter]
 }
 
 // Returns how many of the terms the fixed values meet.
 fn Budget.hits(self, draft: Draft) -> Int {
-  @rest.count(term => draft.meets(term))
-    + @shares.sum(share => share.terms.count(term => draft.meets(term)))
+  @rest.count(term => draft.guarantees(term))
+    + @shares.sum(share => share.terms.count(term => draft.guarantees(term)))
 }
 
 // Returns how many of the terms a legal row with the draft's fixed values is sure to meet.
@@ -99,7 +97,7 @@ fn Budget.spent(self, draft: Draft) -> i128 {
   claim never panics
   claim result == @sure_hits(draft)
 
-  @rest.count(term => draft.meets(term)) + @shares.sum(share => i128(share.spent(draft)))
+  @rest.count(term => draft.guarantees(term)) + @shares.sum(share => i128(share.spent(draft)))
 }
 
 fn Share.spent(self, draft: Draft) -> Size {
@@ -107,8 +105,8 @@ fn Share.spent(self, draft: Draft) -> Size {
   claim never panics
   claim result == @sure_hits(draft)
 
-  hits = @terms.count(term => draft.meets(term))
-  if @condition.all(term => draft.meets(term)) { max(hits, @least) } else { hits }
+  hits = @terms.count(term => draft.guarantees(term))
+  if @condition.all(term => draft.guarantees(term)) { max(hits, @least) } else { hits }
 }
 
 // Returns the terms that make the draft spend that many.
@@ -145,7 +143,7 @@ fn met_terms(draft: Draft, terms: [Term]) -> List<Term> {
     if meets(row, result) { hit_count(row, terms) >= result.size }
   }
 
-  terms.filter(term => draft.meets(term))
+  terms.filter(term => draft.guarantees(term))
 }
 
 fn Share.causes(self, draft: Draft) -> List<Term> {
@@ -157,7 +155,11 @@ fn Share.causes(self, draft: Draft) -> List<Term> {
   }
 
   hits = met_terms(draft, @terms)
-  if hits.size <= @least and @condition.all(term => draft.meets(term)) { @condition } else { hits }
+  if hits.size <= @least and @condition.all(term => draft.guarantees(term)) {
+    @condition
+  } else {
+    hits
+  }
 }
 
 // Returns a budget for each of a count's limits, unless it has a condition.
@@ -167,46 +169,62 @@ fn budgets_of(rule: Rule, problem: Problem) -> List<Budget> {
 
   var budgets = List<Budget>()
   if not rule.condition.is_empty() { return budgets }
-  if rule.most < rule.counted.size { budgets.push(Budget { rest: rule.counted, most: rule.most }) }
-  if rule.least > 0 {
-    budgets.push(Budget { rest: negated(rule.counted), most: rule.counted.size - rule.least })
-  }
-
+  if rule.has_most() { budgets.push(Budget.of(rule)) }
+  if rule.has_least() { budgets.push(Budget.of(turned_around(rule))) }
   budgets
 }
 
+// Returns a share for each of a rule's limits.
 fn shares_of(rule: Rule, problem: Problem) -> List<Share> {
   proved require rule.fits(problem.sizes.size) and problem.rules.has(rule)
   claim every share in result { share.holds_in(problem) }
 
   var shares = List<Share>()
-  if rule.least > 0 {
-    shares.push(Share.new(rule.condition, rule.counted, rule.least))
-  }
-
-  if rule.most < rule.counted.size {
-    shares.push(Share.new(rule.condition, negated(rule.counted), rule.counted.size - rule.most))
-  }
-
+  if rule.has_least() { shares.push(Share.of(rule)) }
+  if rule.has_most() { shares.push(Share.of(turned_around(rule))) }
   shares
 }
 
-// If one term is enough, then so is failing the condition. That makes a need the same share as the
-// exclusion that it stands for.
-fn Share.new(condition: [Term], terms: [Term], least: Size) -> Share {
+// Returns the same rule, worded as a count of the terms that aren't met. That turns its least into
+// a most, which a budget needs, and its most into a least, which a share needs.
+fn turned_around(rule: Rule) -> Rule {
+  claim every width: Int { result.fits(width) == rule.fits(width) }
+  claim result.condition == rule.condition
+  claim every row: List<Size> {
+    if rule.fits(row.size) { result.allows(row) == rule.allows(row) }
+  }
+
+  size = rule.counted.size
+  Rule {
+    condition: rule.condition,
+    counted: negated(rule.counted),
+    least: max(size - rule.most, 0),
+    most: size - rule.least,
+  }
+}
+
+// Returns the budget for a rule's most.
+fn Budget.of(rule: Rule) -> Budget { Budget { rest: rule.counted, most: rule.most } }
+
+// Returns the share for a rule's least. If one term is enough, then so is failing the condition.
+// That makes a need the same share as the exclusion that it stands for.
+fn Share.of(rule: Rule) -> Share {
   claim every width: Int {
-    if are_within(condition, width) and are_within(terms, width) { result.fits(width) }
+    if rule.fits(width) { result.fits(width) }
   }
 
   claim every row: List<Size> {
-    if are_within(condition, row.size)
-        and (not meets(row, condition) or hit_count(row, terms) >= least) {
+    if are_within(rule.condition, row.size)
+        and (not meets(row, rule.condition) or hit_count(row, rule.counted) >= rule.least) {
       result.allows(row)
     }
   }
 
-  if least == 1 { return Share { terms: negated(condition) + terms, least } }
-  Share { condition, terms, least }
+  if rule.least == 1 {
+    return Share { terms: negated(rule.condition) + rule.counted, least: 1 }
+  }
+
+  Share { condition: rule.condition, terms: rule.counted, least: rule.least }
 }
 
 fn Share.excluding(picks: [Pick], problem: Problem) -> Share {
@@ -233,9 +251,9 @@ fn split(edit budgets: List<Budget>, problem: Problem) {
   claim budgets.size == old budgets.size and every budget in budgets { budget.holds_in(problem) }
 
   shares = smallest_shares_first(problem)
-  naming = mentions_by_parameter(problem.sizes.size, shares.map(share => share.terms))
+  naming = index_by_parameter(problem.sizes.size, shares.map(share => share.terms))
   for edit budget in budgets {
-    nearby = budget.rest.flat_map(term => naming[term.parameter].map(mention => mention.at))
+    nearby = budget.rest.flat_map(term => naming[term.parameter].map(entry => entry.at))
     for at in Set.of(nearby).keys().sorted() { budget.set_aside(shares[at], problem) }
   }
 }
@@ -284,16 +302,16 @@ fn Budget.set_aside(edit self, wanted: Share, problem: Problem) {
   if not share.terms.is_empty() { @shares.push(share) }
 }
 
-// Returns, for each parameter, the lists that name it.
-fn mentions_by_parameter(width: Size, lists: [List<Term>]) -> List<List<Mention>> {
+// Returns, for each parameter, the lists' terms for it.
+fn index_by_parameter(width: Size, lists: [List<Term>]) -> List<List<IndexedTerm>> {
   claim result.size == width and are_below(result, lists.size)
 
-  var mentions = List.filled(width, List<Mention>())
+  var index = List.filled(width, List<IndexedTerm>())
   for at, terms in lists {
-    for term in terms { mentions[term.parameter].push(Mention { at, term }) }
+    for term in terms { index[term.parameter].push(IndexedTerm { at, term }) }
   }
 
-  mentions
+  index
 }
 
 // The claims are written in these terms, which are never compiled.
@@ -308,9 +326,9 @@ spec fn are_within(terms: [Term], width: Int) -> Bool {
   every term in terms { term.parameter < width }
 }
 
-spec fn are_below(lists: [List<Mention>], count: Int) -> Bool {
-  every mentions in lists {
-    every mention in mentions { mention.at < count }
+spec fn are_below(lists: [List<IndexedTerm>], count: Int) -> Bool {
+  every entries in lists {
+    every entry in entries { entry.at < count }
   }
 }
 

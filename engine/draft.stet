@@ -15,8 +15,8 @@ pub fn Draft.has_all(self, picks: [Pick]) -> Bool {
   picks.all(pick => @has(pick))
 }
 
-// Whether a fixed value meets the term.
-pub fn Draft.meets(self, term: Term) -> Bool {
+// Whether a fixed value meets the term. A free one doesn't count, since it may yet change.
+pub fn Draft.guarantees(self, term: Term) -> Bool {
   @is_fixed[term.parameter] and term.admits(@values[term.parameter])
 }
 

@@ -18,7 +18,8 @@ const max_pairs = 1 << 24
 const max_work = 1 << 31
 const work_per_link = 1000
 
-// terms[parameter][value] has terms that no legal row with that pick meets.
+// terms[parameter][value] has terms that no legal row with that pick meets. A pick that's
+// impossible by itself has just its own term, so it clashes with itself, whatever else is fixed.
 pub type Clashes { terms: List<List<List<Term>>>, pub readonly problem: ProofOnly<Problem> }
   claim @terms.size == @problem.sizes.size and every parameter, lists in @terms {
     lists.size == @problem.sizes[parameter] and every value, terms in lists {
@@ -68,12 +69,14 @@ pub fn Clashes.find(self, draft: Draft, pick: Pick) -> read Term? {
   }
 
   @terms[pick.parameter][pick.value].first_where(term => {
+    // This is a pick that clashes with itself, which the draft may not have fixed yet.
     if term.parameter == pick.parameter { return term.admits(pick.value) }
-    draft.meets(term)
+    draft.guarantees(term)
   })
 }
 
-// Returns terms that no legal row meets, if the pick that the draft has fixed clashes with another.
+// Returns terms that no legal row meets, if the pick that the draft has fixed clashes with another,
+// or with itself.
 pub fn Clashes.conflict(self, draft: Draft, pick: Pick) -> List<Term>? {
   proved require is_row(@problem.sizes, draft.values) and draft.is_fixed.size == draft.values.size
   proved require draft.holds_pick(pick)
@@ -99,6 +102,9 @@ fn Links.new(problem: Problem) -> Links {
   }
 
   for rule in problem.rules {
+    // A rule that needs all of its terms is a separate need for each. Other rules let one term make
+    // up for another, so they're left to the search. So is a condition of several terms, which ties
+    // more than two parameters.
     if rule.least < rule.counted.size { continue }
     for needed in rule.counted {
       if rule.condition.is_empty() { links.exclude(needed.negated()) }
@@ -155,7 +161,7 @@ fn Links.block(edit self, from: Term, to: Term) {
 fn Links.ruled_out_by(self, pick: Pick, work: Int) -> List<Term> {
   claim every term in result { @problem.separates(pick, term) }
 
-  if @is_excluded[pick.parameter][pick.value] { return [Term.of(pick)] }
+  if @is_excluded[pick.parameter][pick.value] { return clash_with_itself(pick) }
   var is_out = Map<Size, List<Bool>>(), work_left = work
 
   // These are the parameters that have lost values, each with those that it had left.
@@ -181,7 +187,7 @@ fn Links.ruled_out_by(self, pick: Pick, work: Int) -> List<Term> {
       left = values_left(flags)
       prove are_out(@problem, [pick], to, flags)
       prove are_left(@problem, pick, to, left)
-      if left.is_empty() { return [Term.of(pick)] }
+      if left.is_empty() { return clash_with_itself(pick) }
       narrowed.push_back((to, left))
     }
   }
@@ -199,6 +205,9 @@ fn Links.ruled_out_by(self, pick: Pick, work: Int) -> List<Term> {
 
   terms
 }
+
+// Returns the terms that Clashes keeps for a pick that no legal row has.
+fn clash_with_itself(pick: Pick) -> List<Term> { [Term.of(pick)] }
 
 fn values_left(is_out: [Bool]) -> List<Size> {
   claim every value, flag in is_out { flag or result.has(Size(value)) }

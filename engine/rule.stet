@@ -64,6 +64,10 @@ pub fn Term.values_below(self, size: Size) -> List<Size> {
   List.filled_by(size, value => Size(value)).filter(value => @admits(value))
 }
 
+pub fn Rule.has_least(self) -> Bool { @least > 0 }
+
+pub fn Rule.has_most(self) -> Bool { @most < @counted.size }
+
 pub fn Rule.names(self, parameter: Size) -> Bool {
   @condition.any(term => term.parameter == parameter)
     or @counted.any(term => term.parameter == parameter)
@@ -97,36 +101,38 @@ pub fn Rule.breach(self, draft: Draft) -> List<Term>? {
   if @least <= hits <= @most { return none }
 
   // The offenders are the terms that are met if there are too many, and otherwise those that
-  // aren't. The rule would still be broken without a few of them.
+  // aren't. The surplus is how many can be left out, with the rule still broken by the others.
   is_over = hits > @most
-  spare = if is_over { hits - @most - 1 } else { @least - hits - 1 }
+  surplus = if is_over { hits - @most - 1 } else { @least - hits - 1 }
   free = @counted.count(term => {
     not draft.is_fixed[term.parameter] and term.admits(draft.values[term.parameter]) == is_over
   })
 
-  var terms = copy @condition, spare_free = min(spare, free), spare_fixed = spare - spare_free
+  var terms = copy @condition
+  var free_to_skip = min(surplus, free), fixed_to_skip = surplus - free_to_skip
   for done, term in @counted {
     invariant meets(draft.values, terms) and @condition.is_prefix_of(terms)
-    invariant 0 <= spare_free and 0 <= spare_fixed and spare_free + spare_fixed <= spare
+    invariant 0 <= free_to_skip and 0 <= fixed_to_skip and free_to_skip + fixed_to_skip <= surplus
     invariant terms.size <= @condition.size + done
 
-    // Only the spared offenders can be otherwise in a row that meets the terms.
+    // Only the skipped offenders can be otherwise in a row that meets the terms.
     invariant every row: List<Size> {
       if meets(row, terms) {
         @counted[..done].count(each => each.is_met(row) == is_over)
           >= @counted[..done].count(each => each.is_met(draft.values) == is_over)
-            - (spare - spare_free - spare_fixed)
+            - (surplus - free_to_skip - fixed_to_skip)
       }
     }
 
     if term.admits(draft.values[term.parameter]) != is_over { continue }
     is_fixed = draft.is_fixed[term.parameter]
-    if is_fixed and spare_fixed > 0 {
-      spare_fixed -= 1
-    } else if not is_fixed and spare_free > 0 {
-      spare_free -= 1
+    if is_fixed and fixed_to_skip > 0 {
+      fixed_to_skip -= 1
+    } else if not is_fixed and free_to_skip > 0 {
+      free_to_skip -= 1
     } else {
-      terms.push(Term { ..term, is_negated: term.is_negated == is_over })
+      // The draft has to meet each term that's returned, so an unmet one goes in negated.
+      terms.push(if is_over { term } else { term.negated() })
     }
   }
 

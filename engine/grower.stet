@@ -18,6 +18,7 @@
 import ./budgets { BudgetId }
 import ./counting { has_too_many_groups }
 import ./draft { Draft }
+import ./groups { can_continue, continues, is_falling_group, leaves_room }
 import ./problem { Pick, Problem, same_picks, shows }
 import ./solver { Conflict, Solver }
 import ./tally { Numbering, Tally }
@@ -170,7 +171,7 @@ fn Grower.settle_all(
   high: Size,
   edit candidates: List<Size>,
 ) {
-  proved require prefix.size < @strength and @can_continue(prefix, high)
+  proved require prefix.size < @strength and can_continue(@solver.problem.sizes, prefix, high)
   proved require @reports_only_before(prefix, low, 0)
   claim @grew_from(old self) and @has_settled_all(prefix, low, high)
   claim @added_only_under(old self, prefix) and @reports_only_before(prefix, max(low, high), 0)
@@ -196,7 +197,10 @@ fn Grower.settle_all(
       // allow(deep-input): it goes no deeper than the strength.
       @settle_all(prefix + [pick], next_low, parameter, edit narrowed)
       prove every group: List<Pick> {
-        if @continues(prefix, group) and group[prefix.size] == pick { @has_settled(group) }
+        if continues(@solver.problem.sizes, @strength, prefix, group)
+            and group[prefix.size] == pick {
+          @has_settled(group)
+        }
       } by {
         leaves_room(group, prefix.size + 1)
       }
@@ -215,7 +219,7 @@ fn Grower.settle_last(
   high: Size,
   edit candidates: List<Size>,
 ) {
-  proved require prefix.size + 1 == @strength and @can_continue(prefix, high)
+  proved require prefix.size + 1 == @strength and can_continue(@solver.problem.sizes, prefix, high)
   proved require @reports_only_before(prefix, low, 0)
   claim @grew_from(old self) and @has_settled_all(prefix, low, high)
   claim @added_only_under(old self, prefix) and @reports_only_before(prefix, max(low, high), 0)
@@ -372,31 +376,15 @@ spec fn Grower.holds_first(self, required: [List<Pick>]) -> Bool {
   required.size <= @rows.size and every at, picks in required { @rows[at].holds(picks) }
 }
 
-pub spec fn is_falling_group(sizes: [Size], strength: Int, picks: [Pick]) -> Bool {
-  picks.size == strength and descends(picks) and every pick in picks {
-    pick.parameter < sizes.size and pick.value < sizes[pick.parameter]
-  }
-}
-
-pub spec fn descends(picks: [Pick]) -> Bool {
-  every at in 1..picks.size { picks[at].parameter < picks[at - 1].parameter }
-}
-
 spec fn Grower.has_settled(self, group: [Pick]) -> Bool {
   @impossible.has(group) or any row in @rows { row.holds(group) }
-}
-
-// The picks are a group that begins with the prefix, and is longer.
-spec fn Grower.continues(self, prefix: [Pick], picks: [Pick]) -> Bool {
-  is_falling_group(@solver.problem.sizes, @strength, picks)
-    and prefix.size < picks.size
-    and prefix.is_prefix_of(picks)
 }
 
 // Every group is settled that goes on from the prefix with a parameter in low..high.
 spec fn Grower.has_settled_all(self, prefix: [Pick], low: Int, high: Int) -> Bool {
   every group: List<Pick> {
-    if @continues(prefix, group) and low <= group[prefix.size].parameter < high {
+    if continues(@solver.problem.sizes, @strength, prefix, group)
+        and low <= group[prefix.size].parameter < high {
       @has_settled(group)
     }
   }
@@ -405,19 +393,12 @@ spec fn Grower.has_settled_all(self, prefix: [Pick], low: Int, high: Int) -> Boo
 // Every group is settled that goes on from the prefix with one of the parameter's first few values.
 spec fn Grower.has_settled_values(self, prefix: [Pick], parameter: Int, count: Int) -> Bool {
   every group: List<Pick> {
-    if @continues(prefix, group)
+    if continues(@solver.problem.sizes, @strength, prefix, group)
         and group[prefix.size].parameter == parameter
         and group[prefix.size].value < count {
       @has_settled(group)
     }
   }
-}
-
-// The prefix may begin a group, whose next pick may be for any parameter below high.
-spec fn Grower.can_continue(self, prefix: [Pick], high: Int) -> Bool {
-  is_falling_group(@solver.problem.sizes, prefix.size, prefix)
-    and high
-      <= if prefix.last() is some(last) { last.parameter } else { @solver.problem.sizes.size }
 }
 
 // Each reported group that goes on from the prefix does so with an earlier pick than this one. The
@@ -434,13 +415,4 @@ spec fn Grower.reports_only_before(self, prefix: [Pick], parameter: Int, value: 
 // Each group that's been reported since then begins with the prefix.
 spec fn Grower.added_only_under(self, earlier: Grower, prefix: [Pick]) -> Bool {
   every at in earlier.impossible.size..@impossible.size { prefix.is_prefix_of(@impossible[at]) }
-}
-
-// A pick's parameter has to be high enough for the picks after it to have lower ones.
-proof fn leaves_room(picks: [Pick], at: Int) {
-  require descends(picks), 0 <= at < picks.size
-  claim picks[at].parameter >= picks.size - 1 - at
-  decreases picks.size - at
-
-  if at + 1 < picks.size { leaves_room(picks, at + 1) }
 }

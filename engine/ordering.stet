@@ -4,7 +4,8 @@
 part ordering_proof
 
 import ./counting { has_too_many_groups, order_is_ignored }
-import ./grower { Refusal, Solution, descends, is_falling_group }
+import ./grower { Refusal, Solution }
+import ./groups { descends, is_falling_group }
 import ./problem { Pick, Problem, are_in_order, ascends, comes_before, is_group, same_picks, shows }
 import ./rule { Rule, Term }
 

@@ -7,7 +7,7 @@
 
 part thinning_proof
 
-import ./grower { is_falling_group }
+import ./groups { can_continue, continues, is_falling_group }
 import ./problem { Pick, is_group, is_row, shows }
 
 // shared has the holders of the groups that several rows have, and no kept row had when it was
@@ -83,7 +83,7 @@ pub fn kept_positions(
 
 // Visits each group that begins with the prefix, and goes on with parameters below `end`.
 fn Thinner.walk(edit self, pass: Pass, prefix: [Pick], end: Size, holders: [Size]) {
-  proved require prefix.size < @strength and @can_continue(prefix, end)
+  proved require prefix.size < @strength and can_continue(@sizes, prefix, end)
   proved require are_holders(@rows, prefix, holders)
   claim @grew_from(old self)
   claim if pass is :shared_groups { @has_settled_all(prefix, 0, end) }
@@ -95,7 +95,7 @@ fn Thinner.walk(edit self, pass: Pass, prefix: [Pick], end: Size, holders: [Size
   // A lower parameter than this would leave too few to finish the group.
   low = @strength - prefix.size - 1
   prove every group: List<Pick> {
-    if @continues(prefix, group) { group[prefix.size].parameter >= low }
+    if continues(@sizes, @strength, prefix, group) { group[prefix.size].parameter >= low }
   }
 
   // The late parameters have the most groups below them, so this finds sole holders soonest.
@@ -114,7 +114,9 @@ fn Thinner.walk(edit self, pass: Pass, prefix: [Pick], end: Size, holders: [Size
       // allow(deep-input): it goes no deeper than the strength.
       @walk(pass, prefix + [pick], parameter, narrowed)
       prove every group: List<Pick> {
-        if pass is :shared_groups and @continues(prefix, group) and group[prefix.size] == pick {
+        if pass is :shared_groups
+            and continues(@sizes, @strength, prefix, group)
+            and group[prefix.size] == pick {
           @has_settled(group)
         }
       }
@@ -125,7 +127,7 @@ fn Thinner.walk(edit self, pass: Pass, prefix: [Pick], end: Size, holders: [Size
 // Does the same for a prefix that lacks just one pick. Nearly all groups are in a kept row, and one
 // pass over the holders confirms that for all of a parameter's values.
 fn Thinner.walk_last(edit self, pass: Pass, prefix: [Pick], end: Size, holders: [Size]) {
-  proved require prefix.size + 1 == @strength and @can_continue(prefix, end)
+  proved require prefix.size + 1 == @strength and can_continue(@sizes, prefix, end)
   proved require are_holders(@rows, prefix, holders)
   claim @grew_from(old self)
   claim if pass is :shared_groups { @has_settled_all(prefix, 0, end) }
@@ -143,7 +145,8 @@ fn Thinner.walk_last(edit self, pass: Pass, prefix: [Pick], end: Size, holders: 
     if others.all(at => is_covered[@rows[at][parameter]]) {
       prove every at in holders { is_covered[@rows[at][parameter]] }
       prove every group: List<Pick> {
-        if @continues(prefix, group) and group[prefix.size].parameter == parameter {
+        if continues(@sizes, @strength, prefix, group)
+            and group[prefix.size].parameter == parameter {
           @has_settled(group)
         }
       } by {
@@ -173,7 +176,9 @@ fn Thinner.walk_last(edit self, pass: Pass, prefix: [Pick], end: Size, holders: 
       if not is_covered[value] { @record(pass, proof_only(group), narrowed) }
       prove if pass is :shared_groups { @has_settled(group) }
       prove every each: List<Pick> {
-        if @continues(prefix, each) and each[prefix.size] == group[prefix.size] { each == group }
+        if continues(@sizes, @strength, prefix, each) and each[prefix.size] == group[prefix.size] {
+          each == group
+        }
       }
     }
 

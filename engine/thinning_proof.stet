@@ -40,17 +40,10 @@ spec fn Thinner.has_settled(self, group: [Pick]) -> Bool {
     }
 }
 
-// The picks are a group that begins with the prefix, and is longer.
-spec fn Thinner.continues(self, prefix: [Pick], picks: [Pick]) -> Bool {
-  is_falling_group(@sizes, @strength, picks)
-    and prefix.size < picks.size
-    and prefix.is_prefix_of(picks)
-}
-
 // Every group is settled that goes on from the prefix with a parameter in low..high.
 spec fn Thinner.has_settled_all(self, prefix: [Pick], low: Int, high: Int) -> Bool {
   every group: List<Pick> {
-    if @continues(prefix, group) and low <= group[prefix.size].parameter < high {
+    if continues(@sizes, @strength, prefix, group) and low <= group[prefix.size].parameter < high {
       @has_settled(group)
     }
   }
@@ -59,18 +52,12 @@ spec fn Thinner.has_settled_all(self, prefix: [Pick], low: Int, high: Int) -> Bo
 // Every group is settled that goes on from the prefix with one of the parameter's first few values.
 spec fn Thinner.has_settled_values(self, prefix: [Pick], parameter: Int, count: Int) -> Bool {
   every group: List<Pick> {
-    if @continues(prefix, group)
+    if continues(@sizes, @strength, prefix, group)
         and group[prefix.size].parameter == parameter
         and group[prefix.size].value < count {
       @has_settled(group)
     }
   }
-}
-
-// The prefix may begin a group, whose next pick may be for any parameter below `end`.
-spec fn Thinner.can_continue(self, prefix: [Pick], end: Int) -> Bool {
-  is_falling_group(@sizes, prefix.size, prefix)
-    and end <= if prefix.last() is some(last) { last.parameter } else { @sizes.size }
 }
 
 // Each list has a kept row, and each row that was added is the first of a list that has no other.

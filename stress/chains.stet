@@ -166,4 +166,6 @@ fn check_chains() {
   for wording in Wording.all {
     check(check_tree(same_release, wording, 0) == 277_200, "the unequal pairs are reported")
   }
+
+  check_other_chains()
 }

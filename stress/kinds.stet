@@ -21,10 +21,6 @@ fn Kind.legal_settings(self) -> List<List<Int>> {
   })
 }
 
-fn on_between(from: Int, to: Int, least: Int, most: Int) -> Count {
-  Count { counted: numbers(to - from).map(at => set(from + at, 1)), least, most }
-}
-
 fn recipe(kinds: [Kind], least: Int, most: Int) -> Plan {
   var plan = Plan { width: 0, values: 2 }
   for kind in kinds {
@@ -68,42 +64,6 @@ fn check_recipe(kinds: [Kind], least: Int, most: Int, seed: Int = 0) -> Size {
   })
 }
 
-fn check_kinds() {
-  fives = List.filled(12, Kind.counted(5, 1, 5))
-  check(check_recipe(fives, 0, 12) == 120, "two of a kind are reported")
-  check(check_recipe(fives, 0, 13) == 0, "nothing is reported")
-  check(check_recipe(List.filled(6, Kind.counted(8, 1, 2)), 0, 7) == 0, "nothing is reported")
-
-  twos = List.filled(22, Kind.excluding([1, 1]))
-  check(check_recipe(twos, 22, 22) == 44, "each two are reported both on and both off")
-  check(check_recipe(twos, 21, 21) == 22, "just the exclusions are reported")
-  check(check_recipe(twos, 23, 23) == 3784, "every pair is reported")
-}
-
-// Says the same in other words: some counts are of the switches that are off, and some are given as
-// a least and a separate most.
-fn Plan.reword(edit self, seed: Int) {
-  var rng = random.new(seed), counts = List<Count>()
-  for given in @counts {
-    size = given.counted.size
-    offs = given.counted.map(choice => set(position_of(choice), 0))
-    count = if rng.below(3) > 0 {
-      given
-    } else {
-      Count { counted: offs, least: max(size - given.most, 0), most: size - given.least }
-    }
-
-    if rng.below(3) > 0 {
-      counts.push(count)
-    } else {
-      counts.push(Count { ..copy count, least: 0 })
-      counts.push(Count { ..count, most: size })
-    }
-  }
-
-  @counts = counts
-}
-
 fn drawn_kind(edit rng: random.Rng, is_counted: Bool) -> Kind {
   if is_counted {
     size = Size(3 + rng.below(6))
@@ -140,4 +100,18 @@ fn check_drawn_recipe(seed: Int) {
     least = min(totals.sum(each => each[each.size - 1]) - room, width)
     _ = check_recipe(kinds, least, if is_exact { least } else { width }, seed)
   }
+}
+
+fn check_kinds() {
+  fives = List.filled(12, Kind.counted(5, 1, 5))
+  check(check_recipe(fives, 0, 12) == 120, "two of a kind are reported")
+  check(check_recipe(fives, 0, 13) == 0, "nothing is reported")
+  check(check_recipe(List.filled(6, Kind.counted(8, 1, 2)), 0, 7) == 0, "nothing is reported")
+
+  twos = List.filled(22, Kind.excluding([1, 1]))
+  check(check_recipe(twos, 22, 22) == 44, "each two are reported both on and both off")
+  check(check_recipe(twos, 21, 21) == 22, "just the exclusions are reported")
+  check(check_recipe(twos, 23, 23) == 3784, "every pair is reported")
+
+  for seed in 1..=60 { check_drawn_recipe(seed) }
 }

@@ -16,9 +16,16 @@ data Plan {
 data Need { condition: List<Choice>, needed: List<Choice> }
 data Count { counted: List<Choice>, least: Int, most: Int }
 
+// A need has to be about as quick as the exclusions that it replaces.
+type Wording = exclusions | needs
+
 fn set(at: Int, value: Int) -> Choice { Choice("p{at}", "{value}") }
 
 fn numbers(count: Int) -> List<Int> { List.filled_by(Size(count), at => at) }
+
+fn on_between(from: Int, to: Int, least: Int, most: Int) -> Count {
+  Count { counted: numbers(to - from).map(at => set(from + at, 1)), least, most }
+}
 
 fn position_of(choice: Choice) -> Int {
   choice.parameter()[1..].to_int() else panic("a name ends with a number")
@@ -50,56 +57,26 @@ fn arranged<T: Owned>(edit order: random.Rng?, take items: List<T>) -> List<T> {
   items
 }
 
-fn Plan.allows(self, row: Combination) -> Bool {
-  chosen = Set.of(row.choices)
-  not @exclusions.any(choices => choices.all(choice => chosen.has(choice)))
-    and @needs.all(need => {
-      need.condition.any(choice => not chosen.has(choice))
-        or need.needed.any(choice => chosen.has(choice))
-    })
-    and @counts.all(count => {
-      count.least <= count.counted.count(choice => chosen.has(choice)) <= count.most
-    })
-}
+// Says the same in other words: some counts are of the switches that are off, and some are given as
+// a least and a separate most.
+fn Plan.reword(edit self, seed: Int) {
+  var rng = random.new(seed), counts = List<Count>()
+  for given in @counts {
+    size = given.counted.size
+    offs = given.counted.map(choice => set(position_of(choice), 0))
+    count = if rng.below(3) > 0 {
+      given
+    } else {
+      Count { counted: offs, least: max(size - given.most, 0), most: size - given.least }
+    }
 
-// Prints the name first, so that a failure shows which model it was.
-fn Plan.legal_table(self, name: Str, seed: Int, strength: Int = 2) -> Table {
-  Console.print("{name}, in order {seed}")
-  _ = Stdout.flush()
-  model = @model(seed)
-  start = Clock.monotonic()
-  table = generate_quickly(model, strength, limit: 10s)
-  Console.print("  {table.rows.size} rows, {(Clock.monotonic() - start).ms()} ms")
-  check(table.rows.all(row => @allows(row)), "every row is legal")
-  table
-}
-
-// Checks that the report has just the pairs p(i)=a, p(j)=b for which is_impossible(i, a, j, b),
-// where i is below j, and that the rows have all the others. Returns the size of the report.
-fn Plan.check_pairs(
-  self,
-  name: Str,
-  seed: Int,
-  is_impossible: fn(Int, Int, Int, Int) -> Bool,
-) -> Size {
-  table = @legal_table(name, seed)
-  rows = table.rows.map(row => row.choices.sorted_by(position_of).map(value_of))
-  reported = Set.of(table.impossible.map(group => {
-    [first, second] = group.choices.sorted_by(position_of) else panic("a group is a pair")
-    (position_of(first), value_of(first), position_of(second), value_of(second))
-  }))
-
-  for j in 0..@width {
-    for i in 0..j {
-      covered = Set.of(rows.map(row => (row[i], row[j])))
-      for a in 0..@values {
-        for b in 0..@values {
-          check(reported.has((i, a, j, b)) == is_impossible(i, a, j, b), "the report is exact")
-          check(covered.has((a, b)) != is_impossible(i, a, j, b), "every feasible pair appears")
-        }
-      }
+    if rng.below(3) > 0 {
+      counts.push(count)
+    } else {
+      counts.push(Count { ..copy count, least: 0 })
+      counts.push(Count { ..count, most: size })
     }
   }
 
-  table.impossible.size
+  @counts = counts
 }

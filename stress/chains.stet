@@ -4,21 +4,21 @@ part of main
 
 // Lets p(from)=a go with p(to)=b only if fits(a, b).
 fn Plan.link(edit self, wording: Wording, from: Int, to: Int, fits: fn(Int, Int) -> Bool) {
-  for a in 0..@values {
-    needed = numbers(@values).filter(b => fits(a, b)).map(b => set(to, b))
+  for a in 0..@sizes[from] {
+    needed = numbers(@sizes[to]).filter(b => fits(a, b)).map(b => set(to, b))
     if wording is :needs {
       @needs.push(Need { condition: [set(from, a)], needed })
       continue
     }
 
-    for b in 0..@values {
+    for b in 0..@sizes[to] {
       if not fits(a, b) { @exclusions.push([set(from, a), set(to, b)]) }
     }
   }
 }
 
 fn ramp(width: Size, values: Size, wording: Wording) -> Plan {
-  var plan = Plan { width, values }
+  var plan = Plan.alike(width, values)
   for at in 1..width { plan.link(wording, at - 1, at, (a, b) => a <= b) }
   plan
 }
@@ -30,7 +30,7 @@ fn check_ramp(width: Size, values: Size, wording: Wording, seed: Int) -> Size {
 
 // Each step has to be higher than the one before, so many values are impossible by themselves.
 fn check_strict_ramp(wording: Wording, seed: Int) {
-  var plan = Plan { width: 20, values: 30 }
+  var plan = Plan.alike(20, 30)
   for at in 1..20 {
     plan.link(wording, at - 1, at, (a, b) => a < b or a == 29)
     plan.exclusions.push([set(at - 1, 29)])
@@ -43,12 +43,12 @@ fn check_strict_ramp(wording: Wording, seed: Int) {
 fn check_ramp_with_required_rows() {
   var model = ramp(20, 10, :needs).model(0)
   report = generate_quickly(model, limit: 10s).impossible
-  model.require_row([set(0, 5), set(19, 5)])
+  model.require_row(choices_for([set(0, 5), set(19, 5)]))
   table = generate_quickly(model, limit: 10s)
-  check(table.rows[0].choices.all(choice => value_of(choice) == 5), "the first row is all fives")
+  check(settings_in(table.rows[0]).all(each => each.value == 5), "the first row is all fives")
   check(table.impossible == report, "a required row doesn't change the report")
 
-  ends = Combination { choices: [set(0, 5), set(19, 4)] }
+  ends = Combination { choices: choices_for([set(0, 5), set(19, 4)]) }
   model.require_row(ends.choices)
   _ = generate_quickly(model, limit: 10s) catch :illegal_row(refused) {
     return check(refused.position == 1 and refused.conflict == ends, "both ends are blamed")
@@ -59,7 +59,7 @@ fn check_ramp_with_required_rows() {
 
 // Each value needs the next parameter to be within the gap of it.
 fn check_close_chain(gap: Int, wording: Wording, seed: Int) -> Size {
-  var plan = Plan { width: 24, values: 20 }
+  var plan = Plan.alike(24, 20)
   for at in 1..24 {
     plan.link(wording, at - 1, at, (a, b) => (a - b).abs() <= gap)
   }
@@ -84,7 +84,7 @@ fn Tree.distance(self, i: Int, j: Int) -> Int {
 }
 
 fn check_tree(tree: Tree, wording: Wording, seed: Int) -> Size {
-  var plan = Plan { width: tree.width, values: tree.values }
+  var plan = Plan.alike(tree.width, tree.values)
   for at in 1..tree.width {
     plan.link(wording, at, tree.parent(at), (a, b) => (a - b).abs() <= tree.gap)
   }
@@ -120,9 +120,10 @@ fn most_rise(branches: [Branch], from: Int, to: Int) -> Int {
 fn check_drawn_tree(seed: Int, wording: Wording) {
   var rng = random.new(seed)
   width = Size(8 + rng.below(24))
-  var plan = Plan { width, values: 500 / width }
+  values = 500 / width
+  var plan = Plan.alike(width, values)
   reach = 1 + rng.below(2) * rng.below(width)
-  gaps = rng.sample([0, 0, 1, 1, 2, 3, plan.values], 3)
+  gaps = rng.sample([0, 0, 1, 1, 2, 3, values], 3)
   var branches: List<Branch> = [Branch { parent: 0, below: 0, above: 0 }]
   for at in 1..width {
     parent = at - 1 - rng.below(min(at, reach))

@@ -2,11 +2,13 @@
 
 part of main
 
+// A table in a plan's numbers. Each row has the value of p0 first, whatever order the model had.
+data Answer { rows: List<List<Int>>, impossible: List<List<Setting>> }
+
 fn check(is_right: Bool, rule: Str) {
   if not is_right { panic("broken: {rule}") }
 }
 
-// The models here take two seconds at most, so the limit leaves room for a much slower machine.
 fn generate_quickly(model: Model, strength: Int = 2, limit: Duration = 20s) -> Table {
   limits = tasks.Limits { cpu: :total(limit) }
   tasks.isolated(limits: limits, () => model.generate(strength)) catch tasks.StopReport(report) {
@@ -14,28 +16,57 @@ fn generate_quickly(model: Model, strength: Int = 2, limit: Duration = 20s) -> T
   }
 }
 
-fn Plan.allows(self, row: Combination) -> Bool {
-  chosen = Set.of(row.choices)
-  not @exclusions.any(choices => choices.all(choice => chosen.has(choice)))
-    and @needs.all(need => {
-      need.condition.any(choice => not chosen.has(choice))
-        or need.needed.any(choice => chosen.has(choice))
-    })
-    and @counts.all(count => {
-      count.least <= count.counted.count(choice => chosen.has(choice)) <= count.most
-    })
-}
-
-// Prints the name first, so that a failure shows which model it was.
-fn Plan.legal_table(self, name: Str, seed: Int, strength: Int = 2) -> Table {
+// Returns the table of the plan's model in this order, once its rows are known to be legal. It
+// prints the name first, so that a failure shows which model it was.
+fn Plan.legal_answer(self, name: Str, seed: Int, strength: Int = 2) -> Answer {
   Console.print("{name}, in order {seed}")
   _ = Stdout.flush()
   model = @model(seed)
   start = Clock.monotonic()
-  table = generate_quickly(model, strength, limit: 10s)
+  table = generate_quickly(model, strength, @time_limit)
   Console.print("  {table.rows.size} rows, {(Clock.monotonic() - start).ms()} ms")
-  check(table.rows.all(row => @allows(row)), "every row is legal")
-  table
+
+  rows = table.rows.map(row => settings_in(row).sorted().map(setting => setting.value))
+  check(rows.all(row => @allows(row)), "every row is legal")
+
+  // In the plan's own order, the report has to be sorted already.
+  impossible = table.impossible.map(group => settings_in(group))
+  if seed == 0 { return Answer { rows, impossible } }
+  Answer { rows, impossible: impossible.map(group => group.sorted()).sorted() }
+}
+
+fn Plan.allows(self, row: [Int]) -> Bool {
+  not @exclusions.any(exclusion => hits(row, exclusion) == exclusion.size)
+    and @needs.all(need => not meets(row, need.condition) or meets(row, need.needed))
+    and @counts.all(count => {
+      not meets(row, count.condition) or count.least <= hits(row, count.counted) <= count.most
+    })
+}
+
+fn hits(row: [Int], settings: [Setting]) -> Int {
+  settings.count(setting => row[setting.at] == setting.value)
+}
+
+fn meets(row: [Int], condition: [Setting]) -> Bool {
+  condition.all(named => condition.has(set(named.at, row[named.at])))
+}
+
+// Checks that each pair is either in a row or reported, and not both.
+fn Plan.check_coverage(self, answer: Answer) {
+  reported = Set.of(answer.impossible.map(pair => (pair[0], pair[1])))
+  check(reported.size == answer.impossible.size, "no pair is reported twice")
+
+  columns = numbers(@sizes.size).map(at => answer.rows.map(row => row[at]))
+  for j, width in @sizes {
+    for i in 0..j {
+      var is_covered = List.filled(@sizes[i] * width, false)
+      for at, a in columns[i] { is_covered[a * width + columns[j][at]] = true }
+      for at, flag in is_covered {
+        is_reported = reported.has((set(i, at / width), set(j, at % width)))
+        check(flag != is_reported, "each pair is either in a row or reported")
+      }
+    }
+  }
 }
 
 // Checks that the report has just the pairs p(i)=a, p(j)=b for which is_impossible(i, a, j, b),
@@ -46,24 +77,19 @@ fn Plan.check_pairs(
   seed: Int,
   is_impossible: fn(Int, Int, Int, Int) -> Bool,
 ) -> Size {
-  table = @legal_table(name, seed)
-  rows = table.rows.map(row => row.choices.sorted_by(position_of).map(value_of))
-  reported = Set.of(table.impossible.map(group => {
-    [first, second] = group.choices.sorted_by(position_of) else panic("a group is a pair")
-    (position_of(first), value_of(first), position_of(second), value_of(second))
-  }))
-
-  for j in 0..@width {
-    for i in 0..j {
-      covered = Set.of(rows.map(row => (row[i], row[j])))
-      for a in 0..@values {
-        for b in 0..@values {
-          check(reported.has((i, a, j, b)) == is_impossible(i, a, j, b), "the report is exact")
-          check(covered.has((a, b)) != is_impossible(i, a, j, b), "every feasible pair appears")
+  var expected = List<List<Setting>>()
+  for i, size in @sizes {
+    for a in 0..size {
+      for j in i + 1..@sizes.size {
+        for b in 0..@sizes[j] {
+          if is_impossible(i, a, j, b) { expected.push([set(i, a), set(j, b)]) }
         }
       }
     }
   }
 
-  table.impossible.size
+  answer = @legal_answer(name, seed)
+  check(answer.impossible == expected, "the report is exact")
+  @check_coverage(answer)
+  expected.size
 }

@@ -22,19 +22,19 @@ fn Kind.legal_settings(self) -> List<List<Int>> {
 }
 
 fn recipe(kinds: [Kind], least: Int, most: Int) -> Plan {
-  var plan = Plan { width: 0, values: 2 }
+  var plan = Plan { sizes: [] }
   for kind in kinds {
-    from = plan.width
-    plan.width += kind.size()
+    from = plan.sizes.size
+    plan.sizes.grow_by(kind.size(), 2)
     match kind {
-      :counted(_, low, high) => plan.counts.push(on_between(from, plan.width, low, high))
+      :counted(_, low, high) => plan.counts.push(on_between(from, plan.sizes.size, low, high))
       :excluding(values) => {
         plan.exclusions.push(numbers(values.size).map(at => set(from + at, values[at])))
       }
     }
   }
 
-  plan.counts.push(on_between(0, plan.width, least, most))
+  plan.counts.push(on_between(0, plan.sizes.size, least, most))
   plan
 }
 

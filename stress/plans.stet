@@ -3,50 +3,72 @@
 
 part of main
 
-// The parameters are p0, p1 and so on, and each has the same values, which count up from 0.
+// The parameters are p0, p1 and so on, and each one's values count up from 0. A switch has two, and
+// is on at 1.
 data Plan {
-  width: Size,
-  values: Size,
-  exclusions: List<List<Choice>> = [],
+  sizes: List<Size>,
+  exclusions: List<List<Setting>> = [],
   needs: List<Need> = [],
   counts: List<Count> = [],
+
+  // The models take two seconds at most, so this leaves room for a much slower machine.
+  time_limit: Duration = 10s,
 }
 
-// What's needed is some values of one parameter.
-data Need { condition: List<Choice>, needed: List<Choice> }
-data Count { counted: List<Choice>, least: Int, most: Int }
+// The parameter at this position has this value.
+data Setting { at: Int, value: Int }
+
+Setting is Ordered
+
+data Need { condition: List<Setting>, needed: List<Setting> }
+data Count { counted: List<Setting>, least: Int, most: Int, condition: List<Setting> = [] }
 
 // A need has to be about as quick as the exclusions that it replaces.
 type Wording = exclusions | needs
 
-fn set(at: Int, value: Int) -> Choice { Choice("p{at}", "{value}") }
+fn Plan.alike(width: Size, values: Size) -> Plan { Plan { sizes: List.filled(width, values) } }
+
+fn set(at: Int, value: Int) -> Setting { Setting { at, value } }
 
 fn numbers(count: Int) -> List<Int> { List.filled_by(Size(count), at => at) }
 
-fn on_between(from: Int, to: Int, least: Int, most: Int) -> Count {
-  Count { counted: numbers(to - from).map(at => set(from + at, 1)), least, most }
+// Counts the switches in from..to that are on. To list their values the other way around, say that
+// on is 0.
+fn on_between(from: Int, to: Int, least: Int, most: Int, on: Int = 1) -> Count {
+  Count { counted: numbers(to - from).map(at => set(from + at, on)), least, most }
 }
 
-fn position_of(choice: Choice) -> Int {
-  choice.parameter()[1..].to_int() else panic("a name ends with a number")
+fn choices_for(settings: [Setting]) -> List<Choice> {
+  settings.map(setting => Choice("p{setting.at}", "{setting.value}"))
 }
 
-fn value_of(choice: Choice) -> Int { choice.label().to_int() else panic("a label is a number") }
+fn settings_in(combination: Combination) -> List<Setting> {
+  combination.choices.map(choice => Setting {
+    at: choice.parameter()[1..].to_int() else panic("a name ends with a number"),
+    value: choice.label().to_int() else panic("a label is a number"),
+  })
+}
 
 // Seed 0 keeps the plan's own order. Any other shuffles every list that the model is given.
 fn Plan.model(self, seed: Int) -> Model {
   var rng: random.Rng? = if seed == 0 { none } else { random.new(seed) }, model = Model.new()
-  for at in arranged(edit rng, numbers(@width)) {
-    _ = model.add_parameter("p{at}", arranged(edit rng, numbers(@values)))
+  for at in arranged(edit rng, numbers(@sizes.size)) {
+    _ = model.add_parameter("p{at}", arranged(edit rng, numbers(@sizes[at])))
   }
 
-  for choices in arranged(edit rng, @exclusions) { model.exclude(arranged(edit rng, choices)) }
+  for exclusion in arranged(edit rng, @exclusions) {
+    model.exclude(arranged(edit rng, choices_for(exclusion)))
+  }
+
   for need in arranged(edit rng, @needs) {
-    model.add_need(arranged(edit rng, need.condition), arranged(edit rng, need.needed))
+    condition = arranged(edit rng, choices_for(need.condition))
+    model.add_need(condition, arranged(edit rng, choices_for(need.needed)))
   }
 
   for count in arranged(edit rng, @counts) {
-    model.add_count(arranged(edit rng, count.counted), count.least, count.most)
+    counted = arranged(edit rng, choices_for(count.counted))
+    condition = arranged(edit rng, choices_for(count.condition))
+    model.add_count(counted, count.least, count.most, condition)
   }
 
   model
@@ -63,11 +85,16 @@ fn Plan.reword(edit self, seed: Int) {
   var rng = random.new(seed), counts = List<Count>()
   for given in @counts {
     size = given.counted.size
-    offs = given.counted.map(choice => set(position_of(choice), 0))
+    offs = given.counted.map(setting => set(setting.at, 0))
     count = if rng.below(3) > 0 {
       given
     } else {
-      Count { counted: offs, least: max(size - given.most, 0), most: size - given.least }
+      Count {
+        ..copy given,
+        counted: offs,
+        least: max(size - given.most, 0),
+        most: size - given.least,
+      }
     }
 
     if rng.below(3) > 0 {

@@ -2,17 +2,18 @@
 
 part of main
 
-// Returns the table at strength 1, which has both values of every switch.
-fn check_wide_count(width: Size, least: Int, most: Int, seed: Int = 0) -> Table {
-  var plan = Plan { width, values: 2, counts: [on_between(0, width, least, most)] }
+// Checks that the table has both values of every switch, and returns its number of rows.
+fn check_wide_count(width: Size, least: Int, most: Int, seed: Int = 0) -> Size {
+  var plan = Plan.alike(width, 2)
+  plan.counts.push(on_between(0, width, least, most))
   if seed > 0 { plan.reword(seed) }
-  table = plan.legal_table("from {least} to {most} of {width}", seed, strength: 1)
-  check(table.impossible.is_empty(), "nothing is reported")
-  for at, first in table.rows[0].choices {
-    check(table.rows.any(row => row.choices[at] != first), "every value appears")
+  answer = plan.legal_answer("from {least} to {most} of {width}", seed, strength: 1)
+  check(answer.impossible.is_empty(), "nothing is reported")
+  for at, first in answer.rows[0] {
+    check(answer.rows.any(row => row[at] != first), "every value appears")
   }
 
-  table
+  answer.rows.size
 }
 
 // Any limit that rows soon reach has to be quick, whether it's on the switches that are on or on
@@ -26,6 +27,6 @@ fn check_drawn_wide_count(seed: Int) {
 }
 
 fn check_wide_counts() {
-  check(check_wide_count(2000, 1, 1).rows.size == 2000, "there's a row for each switch")
+  check(check_wide_count(2000, 1, 1) == 2000, "there's a row for each switch")
   for seed in 1..=6 { check_drawn_wide_count(seed) }
 }

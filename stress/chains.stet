@@ -41,16 +41,17 @@ fn check_strict_ramp(wording: Wording, seed: Int) {
 }
 
 fn check_ramp_with_required_rows() {
-  var model = ramp(20, 10, :needs).model(0)
-  report = generate_quickly(model, limit: 10s).impossible
+  plan = ramp(20, 10, :needs)
+  var model = plan.model(0)
+  report = generate_quickly(model, 2, plan.time_limit).impossible
   model.require_row(choices_for([set(0, 5), set(19, 5)]))
-  table = generate_quickly(model, limit: 10s)
+  table = generate_quickly(model, 2, plan.time_limit)
   check(settings_in(table.rows[0]).all(each => each.value == 5), "the first row is all fives")
   check(table.impossible == report, "a required row doesn't change the report")
 
   ends = Combination { choices: choices_for([set(0, 5), set(19, 4)]) }
   model.require_row(ends.choices)
-  _ = generate_quickly(model, limit: 10s) catch :illegal_row(refused) {
+  _ = generate_quickly(model, 2, plan.time_limit) catch :illegal_row(refused) {
     return check(refused.position == 1 and refused.conflict == ends, "both ends are blamed")
   }
 

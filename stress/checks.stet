@@ -9,7 +9,7 @@ fn check(is_right: Bool, rule: Str) {
   if not is_right { panic("broken: {rule}") }
 }
 
-fn generate_quickly(model: Model, strength: Int = 2, limit: Duration = 20s) -> Table {
+fn generate_quickly(model: Model, strength: Int, limit: Duration) -> Table {
   limits = tasks.Limits { cpu: :total(limit) }
   tasks.isolated(limits: limits, () => model.generate(strength)) catch tasks.StopReport(report) {
     panic("no table: {report}")
@@ -27,7 +27,7 @@ fn Plan.legal_answer(self, name: Str, seed: Int, strength: Int = 2) -> Answer {
   Console.print("  {table.rows.size} rows, {(Clock.monotonic() - start).ms()} ms")
 
   rows = table.rows.map(row => settings_in(row).sorted().map(setting => setting.value))
-  check(rows.all(row => @allows(row)), "every row is legal")
+  @check_legal(rows)
 
   // In the plan's own order, the report has to be sorted already.
   impossible = table.impossible.map(group => settings_in(group))
@@ -35,12 +35,25 @@ fn Plan.legal_answer(self, name: Str, seed: Int, strength: Int = 2) -> Answer {
   Answer { rows, impossible: impossible.map(group => group.sorted()).sorted() }
 }
 
-fn Plan.allows(self, row: [Int]) -> Bool {
-  not @exclusions.any(exclusion => hits(row, exclusion) == exclusion.size)
-    and @needs.all(need => not meets(row, need.condition) or meets(row, need.needed))
-    and @counts.all(count => {
-      not meets(row, count.condition) or count.least <= hits(row, count.counted) <= count.most
-    })
+fn Plan.check_legal(self, rows: [List<Int>]) {
+  // There may be half a million exclusions, so a row is only compared with those whose last setting
+  // it has.
+  by_last = @exclusions.group_by(exclusion => exclusion[exclusion.size - 1])
+  for row in rows {
+    for at, value in row {
+      exclusions = by_last.get(set(at, value)) else continue
+      check(exclusions.all(each => hits(row, each) < each.size), "no row breaks an exclusion")
+    }
+
+    for need in @needs {
+      if meets(row, need.condition) { check(meets(row, need.needed), "no row breaks a need") }
+    }
+
+    for count in @counts {
+      if not meets(row, count.condition) { continue }
+      check(count.least <= hits(row, count.counted) <= count.most, "no row breaks a count")
+    }
+  }
 }
 
 fn hits(row: [Int], settings: [Setting]) -> Int {

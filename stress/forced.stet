@@ -2,26 +2,23 @@
 
 part of main
 
-fn on(at: Int) -> Choice { Choice("p{at}", "on") }
-
-fn off(at: Int) -> Choice { Choice("p{at}", "off") }
-
-fn add_switch_need(edit model: Model, wording: Wording, at: Int, needed: Int) {
+// The switch at this position is only on if the needed one is.
+fn Plan.need_switch(edit self, wording: Wording, at: Int, needed: Int) {
   match wording {
-    :exclusions => model.exclude([on(at), off(needed)])
-    :needs => model.add_need([on(at)], [on(needed)])
+    :exclusions => @exclusions.push([set(at, 1), set(needed, 0)])
+    :needs => @needs.push(Need { condition: [set(at, 1)], needed: [set(needed, 1)] })
   }
 }
 
 // Each switch that's on forces the next one on, through more switches than a stack has room for.
 fn check_long_chain(wording: Wording) {
   last = 300_000
-  var model = Model.new()
-  for at in 0..=last { _ = model.add_parameter("p{at}", ["off", "on"]) }
-  for at in 0..last { add_switch_need(edit model, wording, at, at + 1) }
+  var plan = Plan.alike(last + 1, 2)
+  for at in 0..last { plan.need_switch(wording, at, at + 1) }
 
-  ends = Combination { choices: [on(0), off(last)] }
-  model.require_row([on(0)])
+  ends = Combination { choices: choices_for([set(0, 1), set(last, 0)]) }
+  var model = plan.model(0)
+  model.require_row(ends.choices[..1])
   model.require_row(ends.choices)
   _ = model.generate(1) catch :illegal_row(refused) {
     return check(refused.position == 1 and refused.conflict == ends, "just the ends are blamed")
@@ -30,52 +27,49 @@ fn check_long_chain(wording: Wording) {
   panic("an illegal row was accepted")
 }
 
-// Nearly all of a large table is excluded in one mode, so each exclusion has the same choice.
-// They're given from the last values to the first.
+// When p0 is 0, the other two have to be equal, so each exclusion has the same choice. They're
+// given from the last values to the first.
 fn check_shared_choice() {
   count = 700
-  var model = Model.new()
-  mode = model.add_parameter("mode", ["mirror", "free"])
-  source = model.add_parameter("source", List.filled_by(count, at => at))
-  target = model.add_parameter("target", List.filled_by(count, at => at))
-  falling = List.filled_by(count, at => count - 1 - at)
-  for from in falling {
-    for to in falling {
-      if from != to {
-        model.exclude([mode.set_to("mirror"), source.set_to(from), target.set_to(to)])
-      }
+  var plan = Plan { sizes: [2, count, count], time_limit: 20s }
+  for a in reverse 0..count {
+    for b in reverse 0..count {
+      if a != b { plan.exclusions.push([set(0, 0), set(1, a), set(2, b)]) }
     }
   }
 
-  rows = generate_quickly(model, strength: 1).rows
-  mirrors = rows.filter(row => mode.value_in(row) == "mirror")
-  check(not mirrors.is_empty(), "every feasible value appears")
-  check(mirrors.all(row => source.value_in(row) == target.value_in(row)), "no exclusion is broken")
+  rows = plan.legal_answer("a choice that every exclusion has", 0, strength: 1).rows
+  check(rows.any(row => row[0] == 0), "every feasible value appears")
 }
 
-// The options don't apply exactly when their feature is off.
+// p0 is a feature, and the others are its options. They're low or high when it's enabled, and
+// otherwise don't apply.
 fn check_master_switch(wording: Wording) {
   count = 250
-  var model = Model.new()
-  feature = model.add_parameter("feature", [true, false])
-  for at in 0..count {
-    option = model.add_parameter("p{at}", ["low", "high", "n/a"])
-    levels = [option.set_to("low"), option.set_to("high")]
+  (enabled, disabled) = (set(0, 0), set(0, 1))
+  (low, high, not_applicable) = (0, 1, 2)
+  var plan = Plan { sizes: [Size(2)] + List.filled(count, Size(3)), time_limit: 20s }
+  for at in 1..=count {
+    levels = [set(at, low), set(at, high)]
     match wording {
       :exclusions => {
-        model.exclude([feature.set_to(true), option.set_to("n/a")])
-        for level in levels { model.exclude([feature.set_to(false), level]) }
+        plan.exclusions.push([enabled, set(at, not_applicable)])
+        for level in levels { plan.exclusions.push([disabled, level]) }
       }
       :needs => {
-        model.add_need([feature.set_to(true)], levels)
-        model.add_need(levels, [feature.set_to(true)])
+        plan.needs.push(Need { condition: [enabled], needed: levels })
+        plan.needs.push(Need { condition: levels, needed: [enabled] })
       }
     }
   }
 
   // Each option's n/a also rules out the two levels of every other option.
-  table = generate_quickly(model)
-  check(table.impossible.size == count * 3 + count * (count - 1) * 2, "n/a is all or nothing")
+  reported = plan.check_pairs("a master switch, as {wording}", 0, (i, a, _, b) => {
+    is_disabled = if i == 0 { a == disabled.value } else { a == not_applicable }
+    is_disabled != (b == not_applicable)
+  })
+
+  check(reported == count * 3 + count * (count - 1) * 2, "n/a is all or nothing")
 }
 
 // Each feature needs `count` earlier ones, which are among the first or the last `reach` of them.
@@ -90,14 +84,8 @@ table Shape | features: Size | count: Size | reach: Size | is_from_first: Bool {
 // Features that need others only ever force values, so they have to be quick in any shape, and in
 // whatever order the features and their values are given.
 fn check_needs(shape: Shape, seed: Int, wording: Wording) {
-  var rng = random.new(seed), model = Model.new()
-  var order = List.filled_by(shape.features, at => at)
-  if seed % 2 == 1 { rng.shuffle(edit order) }
-  for at in order {
-    var labels: List<Text> = ["off", "on"]
-    if seed % 2 == 1 { rng.shuffle(edit labels) }
-    _ = model.add_parameter("p{at}", labels)
-  }
+  var rng = random.new(seed), plan = Plan.alike(shape.features, 2)
+  plan.time_limit = 20s
 
   // This has all that each feature needs, however indirectly.
   var needs: List<Set<Int>> = [Set()]
@@ -106,7 +94,7 @@ fn check_needs(shape: Shape, seed: Int, wording: Wording) {
     for _ in 0..shape.count {
       offset = rng.below(min(at, shape.reach))
       needed = if shape.is_from_first { offset } else { at - 1 - offset }
-      add_switch_need(edit model, wording, at, needed)
+      plan.need_switch(wording, at, needed)
       all_needed.add(needed)
       all_needed.add_all(needs[needed])
     }
@@ -114,38 +102,38 @@ fn check_needs(shape: Shape, seed: Int, wording: Wording) {
     needs.push(all_needed)
   }
 
-  reported = Set.of(generate_quickly(model).impossible.map(group => group.choices))
-  check(reported.size == needs.sum(each => each.size), "only unmet needs are reported")
-  for at, all_needed in needs {
-    for needed in all_needed {
-      is_reported = reported.has([on(at), off(needed)]) or reported.has([off(needed), on(at)])
-      check(is_reported, "every unmet need is reported")
-    }
-  }
+  _ = plan.check_pairs("{shape} of features, as {wording}", seed, (i, a, j, b) => {
+    a == 0 and b == 1 and needs[j].has(i)
+  })
 }
 
-// Each of the devices can only be had from the sellers that are listed for it.
+// p0 is a device, which can only be had from the sellers in p1 that are listed for it. The other
+// two parameters are free.
 fn check_dependent(sellers_of: [List<Int>], seller_count: Size, wording: Wording) {
-  var model = Model.new()
-  device = model.add_parameter("device", List.filled_by(sellers_of.size, at => at))
-  seller = model.add_parameter("seller", List.filled_by(seller_count, at => at))
-  _ = model.add_parameter("network", ["wifi", "4g", "5g", "none"])
-  _ = model.add_parameter("dark", [false, true])
-  for at, sellers in sellers_of {
+  var plan = Plan { sizes: [sellers_of.size, seller_count, 4, 2], time_limit: 20s }
+  for device, sellers in sellers_of {
     if wording is :needs and not sellers.is_empty() {
-      model.add_need([device.set_to(at)], sellers.map(each => seller.set_to(each)))
+      plan.needs.push(Need {
+        condition: [set(0, device)],
+        needed: sellers.map(each => set(1, each)),
+      })
+
       continue
     }
 
     for other in 0..seller_count {
-      if not sellers.has(other) { model.exclude([device.set_to(at), seller.set_to(other)]) }
+      if not sellers.has(other) { plan.exclusions.push([set(0, device), set(1, other)]) }
     }
   }
 
-  rows = generate_quickly(model).rows
-  pairs = Set.of(rows.map(row => (device.value_in(row), seller.value_in(row))))
-  check(pairs.all(pair => sellers_of[pair.0].has(pair.1)), "no row breaks an exclusion")
-  check(pairs.size == sellers_of.sum(sellers => sellers.size), "every feasible pair appears")
+  active = Set.of(sellers_of.flat_map(sellers => sellers))
+  name = "{sellers_of.size} devices and {seller_count} sellers, as {wording}"
+  _ = plan.check_pairs(name, 0, (i, a, j, b) => match (i, j) {
+    (0, 1) => not sellers_of[a].has(b)
+    (0, _) => sellers_of[a].is_empty()
+    (1, _) => not active.has(a)
+    else => false
+  })
 }
 
 // However about 300,000 pairs are split between devices and sellers, and whichever few are allowed.

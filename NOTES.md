@@ -27,5 +27,5 @@ A row is legal if it breaks no exclusion, need or count, in whatever order those
 - Parameters with equally many values take their turns in the order that they were added. A row gets the legal value that adds the most groups, if any adds one. A tie goes to the value that's been used least, counting all the required rows, and then to the earliest.
 - A group that's still missing after that goes in the first row that can legally take it, or else in a new row.
 - A cell that no group needs gets the parameter's first value, unless an exclusion or a rule led the search to another. Which legal value that is, and so which rows are spare, may change between versions of the package, as may the conflict that a refusal names.
-- Leaving spare rows out may not take any model that README.md times to more than twice the time of growing its table.
+- Leaving spare rows out may not take any model that README.md or bench/main.stet times to more than twice the time of growing its table.
 - A model with one of the shapes and sizes that README.md calls quick takes under 10 seconds, with any limits and in any order, unless it needs far more rows.

@@ -1,8 +1,27 @@
 # covering
 
-A Stet package that chooses a few combinations of options, in which every feasible pair (or larger group) of values appears. It honors exclusions, needs, counts and required rows, and reports the groups that no legal row can have, however indirect the reason.
+This Stet package helps when there are too many combinations of options to try them all. It chooses a few that still try every pair of values together, and leaves out the combinations that you rule out. A build system could choose its test configurations with it, and a laboratory could plan which ingredients to mix.
 
-Add it to your project with `stet add DIR local/covering`, where DIR is this folder.
+You describe your options in a **model**. Each option is a **parameter** with a list of values, and a **choice** is one parameter set to one value, such as `os=mac`.
+
+- A **row** is one combination to try. It has a choice for every parameter, as in `os=mac, compiler=clang, bits=64`.
+- A **group** is a few choices for different parameters, such as the pair `os=mac, bits=64`.
+- The **strength** is the number of choices in each group that you want tried. It's 2 for pairs, and 3 for triples.
+- An **exclusion** is a list of choices that no row may have all of. A row is **legal** if it breaks no exclusion, and none of the needs and counts that are described below.
+
+The package generates a **table** of legal rows, in which each group of that strength appears at least once. If no legal row could have a group, however indirect the reason, the table reports it as impossible. You can also require rows that the table has to include.
+
+## Generating a table
+
+Make a project and add this package to it. DIR is the folder that this file is in.
+
+```sh
+stet new builds tool empty
+cd builds
+stet add DIR local/covering
+```
+
+Put this in src/main.stet:
 
 ```stet
 import local/covering { Model }
@@ -32,7 +51,21 @@ fn main() {
 }
 ```
 
-Among the impossible pairs it prints `os=mac, bits=32`, which no exclusion names: a Mac needs clang, and clang needs 64 bits. demo/main.stet is a slightly larger program.
+Then `stet run` prints six rows and three impossible pairs:
+
+```text
+linux gcc 64
+windows gcc 32
+linux clang 64
+mac clang 64
+windows clang 64
+linux gcc 32
+impossible: os=mac, compiler=gcc
+impossible: os=mac, bits=32
+impossible: compiler=clang, bits=32
+```
+
+The required row comes first. No exclusion names `os=mac, bits=32`, but it's impossible because a Mac needs clang, and clang needs 64 bits. demo/main.stet is a slightly larger program.
 
 ## Needs and counts
 
@@ -62,7 +95,7 @@ doses = [salt.set_to("low"), salt.set_to("high"), sugar.set_to("low"), sugar.set
 model.add_count(doses, most: 1, condition: [heat.set_to("on")])
 ```
 
-A row is legal if it breaks no exclusion, need or count, in whatever order you gave them. A repeated choice counts once, and a parameter may be in both lists of a rule. Rules that rule out nothing are accepted, and so are rules that contradict each other.
+Needs and counts are both called **rules**. The order in which you give exclusions, rules and required rows doesn't change which rows are legal. A repeated choice counts once, and a parameter may be in both lists of a rule. Rules that rule out nothing are accepted, and so are rules that contradict each other.
 
 ## Spare rows
 
@@ -74,8 +107,8 @@ The rows that stay keep their values and their order. No cell is changed to make
 
 | Call | What it does |
 |-|-|
-| `model.add_parameter(name, values)` | Adds a parameter, with values of any type that prints and can be copied. Each parameter has its own type. |
-| `model.add_labeled_parameter(name, values, label_of)` | The same for any other values, such as optionals. `label_of` is a named function that gives each one's text. |
+| `model.add_parameter(name, values)` | Adds a parameter, with values of any type that prints and can be copied. Each parameter has its own type. A value's **label** is how it prints. |
+| `model.add_labeled_parameter(name, values, label_of)` | Does the same for any other values, such as optionals. `label_of` is a named function that gives each one's text. |
 | `parameter.set_to(value)`, `Choice(name, label)` | Makes a choice, from a value or from text. |
 | `model.exclude(choices)` | Rules out every row that has all of these choices. |
 | `model.add_need(condition, needed)` | Rules out every row that meets the first condition but not the second. |
@@ -83,13 +116,13 @@ The rows that stay keep their values and their order. No cell is changed to make
 | `model.require_row(choices)` | Asks for a row with these choices. The generator fills in any parameters that it leaves out. |
 | `model.generate(strength)` | Returns a table's `rows` and `impossible` groups. The strength is the size of the groups, and is 2 by default. |
 | `parameter.value_in(row)` | Returns the parameter's value in a row, as its own type. |
-| `parameter.find_in(group)` | The same for an impossible group, or none if the parameter isn't in it. |
+| `parameter.find_in(group)` | Does the same for an impossible group, or returns none if the parameter isn't in it. |
 
 A row or a group prints as `os=mac, bits=32`, and has a list of `choices` and `has(choice)`. A value is known by its parameter's name and its label, so you can pass an old table's `row.choices` to a new model's `require_row`, to keep those rows as the model grows.
 
 The required rows come first, in their order. **If no row is legal, the table has no rows** and every group is reported, so look at `impossible` before you take an empty run for a pass.
 
-These fail with a `Refusal`, which prints what's wrong, and leave the model as it was:
+A call that's given any of these fails with a `Refusal`, which prints what's wrong, and leaves the model as it was:
 - a required row that no legal row agrees with. The refusal has its position, from 0, and the choices in it that conflict.
 - a repeated parameter name, a parameter with no values, or two values with the same label
 - a choice that the model doesn't have, two values for one parameter in an exclusion or a row, or an empty exclusion
@@ -100,62 +133,9 @@ These fail with a `Refusal`, which prints what's wrong, and leave the model as i
 - a need whose second condition is empty, or a count with no counted choices
 - a negative least, a most below the least, or a least above the number of different parameters that are counted
 
-## Size and speed
-
-The table is grown one parameter at a time (the IPOG algorithm), beginning with those that have the most values. It's small, but may not be the smallest. Leaving out its spare rows adds up to 40% to the time of the models that are timed here, and usually under 10%. Time and memory climb steeply with the strength, tangled exclusions can take exponential time, and nothing limits either. These are from bench/main.stet, on one core, with random exclusions:
-
-| Parameters | Values | Strength | Exclusions | Rows | Seconds |
-|-:|-:|-:|-:|-:|-:|
-| 1,000 | 4 | 2 | 2,000 | 86 | 0.3 |
-| 100 | 4 | 3 | 100 | 407 | 0.5 |
-| 50 | 4 | 4 | 0 | 1,895 | 3 |
-| 15 | 4 | 6 | 10 | 22,325 | 4 |
-| 100 | 2 | 2 | 380, of three choices each | 53 | 3 |
-| 3 | 1,000 | 2 | 1,000 | 1,160,701 | 6 |
-
-Exclusions that force values cost more than random ones. At strength 2, each of these takes under a second (stress/main.stet):
-- one switch that turns 250 options off
-- 2,000 devices that each have one of 200 sellers, which is 398,000 exclusions
-- 280 features that each need three others, or a chain of 200 that each need the one before
-
-With 1,000 features that need each other in those ways, expect up to a minute. Those models take about as long when they're written as needs.
-
-### Shapes that are quick
-
-**Chains and trees of needs or exclusions that each tie two parameters.** At strength 2, each of these takes under a second, in either wording, and in any order of its parameters, values and rules:
-
-| Parameters | Values | Each value needs | Rows |
-|-:|-:|-|-:|
-| 20 | 10 | the next parameter to be at least as high | 567 |
-| 24 | 20 | the next to be within 1 | 870 |
-| 31 | 20 | its parent in a tree to be within 1 | 661 |
-| 8 | 100 | the one before to be the same | 100 |
-
-**One count, by itself or with smaller counts or exclusions within it that share no parameter.** The counts have no condition. A count is never turned into the exclusions that it stands for. With ingredients that are each in or out, at strength 2 unless it's given:
-
-| Ingredients | Counts | Rows | Seconds |
-|-:|-|-:|-:|
-| 60 | exactly 10 | 150 | 0.01 |
-| 100 | at most 3 | 2,451 | 0.2 |
-| 1,000 | exactly 500 | 28 | 0.4 |
-| 2,000 | exactly 1, at strength 1 | 2,000 | 0.4 |
-| 30 | at most 6, with at least 2 of the first ten and 3 of the second ten | 74 | 0.01 |
-| 45 | the same, with fifteen in each part | 181 | 0.01 |
-| 60 | at most 12, with at least 1 of each five | 99 | 0.08 |
-| 48 | at most 7, with 1 or 2 of each eight | 182 | 0.03 |
-| 44 | exactly 22, with an exclusion for each two | 12 | 0.01 |
-| 24 | at least 11, and at most 10 | 0 | 0.01 |
-
-### Shapes that may be slow
-
-The generator never gives up, however long a model takes.
-- **Other counts that overlap.** To show that they leave no room for a group, the search may try every way of meeting them, which takes exponential time. 20 doses that are each none, low or high, with exactly 10 low and exactly 10 high, take 10 seconds. 60 switches, with at most 5 on if hot and at least 6 if big, take about 3 minutes.
-- **A small most can call for a huge table.** At most 3 of 60 switches, at strength 3, is 34,220 rows and takes about a minute.
-- **Tangled needs** can be slower than the same exclusions. 1,200 random ones on 50 parameters of 5 values take 20 seconds, and 1 second as exclusions.
-
 ## What's proved
 
-The claims are on the public calls in covering.stet, in terms of the names and labels that you gave. A legal row is defined there from just the lists and numbers that you gave, so a rule forbids just the rows that it says. For any table that `generate` returns, it's proved that:
+Stet's compiler proves claims about the code for every input. This package's claims are on the public calls in covering.stet, in terms of the names and labels that you gave. A legal row is defined there from just the lists and numbers that you gave, so a rule forbids just the rows that it says. For any table that `generate` returns, it's proved that:
 - Every row has one value for each parameter, and breaks no exclusion, need or count, even by a cell that no group needs.
 - Every group that some legal row could have is in a row of the table.
 - Every other group is reported. The report has nothing else, has each group once, and follows the order in which the parameters and values were given.
@@ -176,13 +156,48 @@ The proofs stop here:
 - **Calls that take or return your own values are proved for Int, with the labels that it prints.** Those are `add_parameter`, `add_labeled_parameter`, `set_to`, `value_in` and `find_in`. The same code is only tested with other types and label functions.
 - **The claims count groups by a formula** (engine/counting.stet). That it gives the size of a list of every group is only tested.
 
-These are only tested:
-- the rules in NOTES.md for turns, ties and cells that no group needs, by comparing the grown table with a plain version of the algorithm on small random models. If an exclusion or a rule names an unneeded cell's parameter, that test accepts any legal value there.
-- that the tables are small
-- that leaving spare rows out takes less time than growing the table, on four models like those in the first table above. The others were timed by hand.
-- that the three kinds of model that force values, above, take under 20 seconds at those sizes, as exclusions and as needs
-- that one count takes under 20 seconds at strength 2, on random models with 40 parameters and fewer than 10 exclusions
-- that exactly 10 of 60 ingredients, and the counts of 100 and 30 above, take under 10 seconds
-- that the four chains and trees above, at most 12 of 60 ingredients, and the counts of 2,000, 48 and 44 take under 10 seconds, as do random models of those shapes and sizes, with other limits and in other orders
-- that a refusal's conflict names each choice once
-- which refusal a mistake in a parameter, an exclusion, a rule or a required row gets, and how refusals, rows and groups print
+## What's only tested
+
+- NOTES.md says how ties are broken, which parameter goes first, and what a cell gets if no group needs it. Tests compare those with a plain version of the algorithm, on small random models. If an exclusion or a rule names an unneeded cell's parameter, they accept any legal value there.
+- Tests check that a few well-known models get small tables.
+- Tests check which refusal each mistake in a parameter, an exclusion, a rule or a required row gets, and that a refusal's conflict names each choice once. They also check how refusals, rows and groups print.
+- test/stress.sh checks speed. It gives most of the quick models below 10 seconds each, along with random ones of the same shapes. Models that force values, and random counts of 40 parameters, get 20 seconds. On four large models, it checks that leaving spare rows out takes less time than growing the table. The other times were measured by hand.
+
+## Size and speed
+
+The table is grown one parameter at a time (the IPOG algorithm), beginning with those that have the most values. It's small, but may not be the smallest. Time and memory climb steeply with the strength, tangled exclusions can take exponential time, and nothing limits either.
+
+**All of these times are rough.** They're for an optimized build (`stet build`) on one core, and your machine may take several times as long. The last model in this table took 6 seconds on one machine, and 16 on another. bench/main.stet times these models and a few more.
+
+| Parameters | Values | Strength | Random exclusions | Rows | Seconds |
+|-:|-:|-:|-:|-:|-:|
+| 1,000 | 4 | 2 | 2,000 | 86 | under 1 |
+| 100 | 4 | 3 | 100 | 407 | about 1 |
+| 15 | 4 | 6 | 10 | 22,325 | 4 to 10 |
+| 3 | 1,000 | 2 | 1,000 | 1,160,701 | 6 to 16 |
+
+Exclusions and needs that force values cost more than random ones. At strength 2, it takes a second or two to handle one switch that turns 250 options off, 2,000 devices that each have one of 200 sellers, 280 features that each need three others, or a chain of 200 that each need the one before. With 1,000 such features, expect up to a minute.
+
+### Shapes that are quick
+
+These take about a second or less, in any order of their parameters, values and rules. The strength is 2 unless it's given.
+
+**Chains and trees of needs or exclusions are quick, if each ties just two parameters:**
+- 20 parameters of 10 values, where each is at least as high as the one before
+- 24 parameters of 20 values in a chain, or 31 in a tree, where each is within 1 of its neighbors
+- 8 parameters of 100 values, where each is the same as the one before
+
+**One count is quick, by itself or with smaller counts or exclusions within it that share no parameter.** The counts must have no condition. A count is never turned into the exclusions that it stands for. These examples count ingredients that are each in or out:
+- exactly 10 of 60, at most 3 of 100, or exactly 500 of 1,000
+- exactly 1 of 2,000, at strength 1
+- at most 6 of 30 or of 45, with at least 2 of the first third and 3 of the second
+- at most 12 of 60 with at least 1 of each five, or at most 7 of 48 with 1 or 2 of each eight
+- exactly 22 of 44, with an exclusion for each two
+- at least 11 and at most 10 of 24, which leaves no row
+
+### Shapes that may be slow
+
+The generator never gives up, however long a model takes.
+- **Other counts that overlap can take exponential time,** since the search may try every way of meeting them. 20 doses that are each none, low or high, with exactly 10 low and exactly 10 high, take about 10 seconds. 60 switches, with at most 5 on if hot and at least 6 if big, take about 3 minutes.
+- **A small most can call for a huge table.** At most 3 of 60 switches, at strength 3, is 34,220 rows and takes about a minute.
+- **Tangled needs can be slower than the same exclusions.** 1,200 random ones on 50 parameters of 5 values take about 20 seconds, and 1 second as exclusions.

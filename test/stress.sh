@@ -9,7 +9,7 @@ families=$(tmp/stress)
 jobs=
 for family in $families; do
   log=tmp/stress_$family.log
-  { tmp/stress "$family" >"$log" 2>&1 || { echo "$family failed:"; tail "$log"; exit 1; }; } &
+  { tmp/stress "$family" >"$log" 2>&1 || { echo "$family failed:"; tail -n 20 "$log"; exit 1; }; } &
   jobs="$jobs $!"
 done
 

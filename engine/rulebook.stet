@@ -163,7 +163,8 @@ pub fn Rulebook.tightest_breach(
     }
   }
 
-  suspects.append(broken.reversed())
+  broken.reverse()
+  suspects.append(broken)
   tightest
 }
 

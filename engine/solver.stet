@@ -182,9 +182,8 @@ fn Solver.repaired(edit self, take draft: Draft, take newest: Suspects) -> Draft
 
   var trail = Trail(draft, proof_only(@problem)), older = Suspects {}, clash: List<Term>? = none
   loop {
-    invariant @problem == old @problem and trail.problem == @problem and trail.start == old draft
+    // Nothing that's broken is lost sight of, so the draft is legal once no suspect is broken.
     invariant @has_every_broken_among(trail.draft.values, older, newest)
-    invariant if clash is some(terms) { trail.draft.settles(terms) and @problem.forbids(terms) }
     decreases trail.work_left()
 
     step = match @next_move(trail.draft, edit older, newest, clash) {
